@@ -1,0 +1,75 @@
+// The solid parts of a tooth, which the rope bends around and the dentist bounces off.
+import vectors { vec2 }
+import ./geometry { Point, Segment, Vector, are_apart }
+
+// The rope's middle lies this many centimeters off the enamel, which is half of its thickness.
+pub const rope_radius = 1.5
+
+// The corners of one solid part, in clockwise order.
+pub type Outline = List<Point>
+
+pub type Tooth {
+  pub readonly outlines: List<Outline>,
+  pub readonly edges: List<Segment>,
+  // The places where a rope can bend. There's one just outside each corner that sticks out.
+  pub readonly ridges: List<Point>,
+}
+
+// A place on the enamel, and the direction that leads straight away from it.
+pub data Surface { at: Vector, outward: Vector }
+
+pub fn Tooth.new(take outlines: List<Outline>) -> Tooth {
+  var edges = List<Segment>(), ridges = List<Point>()
+  for outline in outlines {
+    for i, corner in outline {
+      arriving = Segment { from: outline[(i - 1).floor_mod(outline.size)], to: corner }
+      leaving = Segment { from: corner, to: outline[(i + 1) % outline.size] }
+      edges.push(leaving)
+      if arriving.side_of(leaving.to) > 0 { ridges.push(ridge_between(arriving, leaving)) }
+    }
+  }
+
+  Tooth { outlines, edges, ridges }
+}
+
+// The point that's one rope's radius outside both edges.
+fn ridge_between(arriving: Segment, leaving: Segment) -> Point {
+  (first, second) = (outward_from(arriving), outward_from(leaving))
+  offset = (first + second) * (rope_radius / (1.0 + first.dot(second)))
+  Point.nearest(leaving.from.position() + offset)
+}
+
+fn outward_from(edge: Segment) -> Vector {
+  direction = (edge.to.position() - edge.from.position()).normalize_or_zero()
+  vec2(direction.y, -direction.x)
+}
+
+pub fn Tooth.is_clear_of(self, section: Segment) -> Bool {
+  claim result == every edge in @edges { are_apart(section, edge) }
+
+  @edges.all(edge => are_apart(section, edge))
+}
+
+// The enamel that's nearest to a position outside the tooth, if there's any within reach.
+pub fn Tooth.surface_near(self, position: Vector, reach: F64) -> Surface? {
+  (low, high) = (Point.nearest(position - reach), Point.nearest(position + reach))
+  var nearest: Surface? = none
+  var least_distance = reach
+  for edge in @edges {
+    if max(edge.from.y, edge.to.y) < low.y or min(edge.from.y, edge.to.y) > high.y { continue }
+    at = closest_on(edge, position)
+    distance = (position - at).length()
+    if distance < least_distance {
+      least_distance = distance
+      nearest = Surface { at, outward: (position - at).normalize() else outward_from(edge) }
+    }
+  }
+
+  nearest
+}
+
+fn closest_on(edge: Segment, position: Vector) -> Vector {
+  start = edge.from.position()
+  span = edge.to.position() - start
+  start + span * ((position - start).dot(span) / span.length_squared()).clamp(0.0, 1.0)
+}
