@@ -8,18 +8,20 @@ pub const rope_radius = 1.5
 // The corners of one solid part, in clockwise order.
 pub type Outline = List<Point>
 
+// A place where a rope can bend. There's one just outside each corner that sticks out.
+pub data Ridge { at: Point, corner: Point }
+
 pub type Tooth {
   pub readonly outlines: List<Outline>,
   pub readonly edges: List<Segment>,
-  // The places where a rope can bend. There's one just outside each corner that sticks out.
-  pub readonly ridges: List<Point>,
+  pub readonly ridges: List<Ridge>,
 }
 
 // A place on the enamel, and the direction that leads straight away from it.
 pub data Surface { at: Vector, outward: Vector }
 
 pub fn Tooth.new(take outlines: List<Outline>) -> Tooth {
-  var edges = List<Segment>(), ridges = List<Point>()
+  var edges = List<Segment>(), ridges = List<Ridge>()
   for outline in outlines {
     for i, corner in outline {
       arriving = Segment { from: outline[(i - 1).floor_mod(outline.size)], to: corner }
@@ -32,11 +34,11 @@ pub fn Tooth.new(take outlines: List<Outline>) -> Tooth {
   Tooth { outlines, edges, ridges }
 }
 
-// The point that's one rope's radius outside both edges.
-fn ridge_between(arriving: Segment, leaving: Segment) -> Point {
+// A ridge is one rope's radius outside both edges.
+fn ridge_between(arriving: Segment, leaving: Segment) -> Ridge {
   (first, second) = (outward_from(arriving), outward_from(leaving))
   offset = (first + second) * (rope_radius / (1.0 + first.dot(second)))
-  Point.nearest(leaving.from.position() + offset)
+  Ridge { at: Point.nearest(leaving.from.position() + offset), corner: leaving.from }
 }
 
 fn outward_from(edge: Segment) -> Vector {

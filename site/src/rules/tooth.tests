@@ -3,7 +3,8 @@ import ./blocks { at, block }
 const square = Tooth([block(0.0, 0.0, 100.0, 100.0)])
 
 test "a ridge lies just outside each corner" {
-  expect square.ridges == [at(-1.5, -1.5), at(101.5, -1.5), at(101.5, 101.5), at(-1.5, 101.5)]
+  expect square.ridges.map(ridge => ridge.at)
+    == [at(-1.5, -1.5), at(101.5, -1.5), at(101.5, 101.5), at(-1.5, 101.5)]
 }
 
 test "a hollow has no ridge" {
