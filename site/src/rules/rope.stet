@@ -1,0 +1,57 @@
+// A rope on a tooth. The physics can only propose where its end should go, and this file decides.
+import ./geometry { Point, are_apart }
+import ./route { Route, unwraps_in_reverse }
+import ./tooth { Tooth }
+
+// Lengths are in grains.
+pub type Rope {
+  pub readonly tooth: Frozen<Tooth>,
+  pub readonly route: Route,
+  pub readonly paid_out: Size,
+  pub readonly full_length: Size,
+}
+  // The rope never cuts through the tooth.
+  claim every section in @route.sections() {
+    every edge in @tooth.edges { are_apart(section, edge) }
+  }
+  // Its stretched sections never total more than the length paid out, and that's limited.
+  claim @route.sections().sum(section => section.length()) <= @paid_out <= @full_length
+
+// A rope that's too short says by how much, and which point its end would have been swinging from.
+pub type Answer = moved | too_short(shortfall: Size, pivot: Point) | blocked
+
+// A straight rope with no slack. It's none if the tooth is in the way, or the rope won't reach.
+pub fn Rope.hang(take tooth: Tooth, anchor: Point, end: Point, full_length: Size) -> Rope? {
+  route = Route(anchor, end)
+  if route.length() > full_length or not is_clear(route, tooth) { return none }
+  Rope { tooth: Frozen.of(tooth), route, paid_out: route.length(), full_length }
+}
+
+fn is_clear(route: Route, tooth: Tooth) -> Bool {
+  route.sections().all(section => tooth.is_clear_of(section))
+}
+
+pub fn Rope.spare(self) -> Size { @full_length - @paid_out }
+pub fn Rope.slack(self) -> Size { @paid_out - @route.length() }
+
+pub fn Rope.pay_out(edit self, length: Size) {
+  claim @paid_out == min(old @paid_out + length, @full_length)
+  claim @route == old @route and @full_length == old @full_length
+
+  @paid_out += min(length, @spare())
+}
+
+pub fn Rope.move_end(edit self, target: Point) -> Answer {
+  claim if result == :moved { @route.end == target } else { identical(self, old self) }
+  claim if result == :moved { unwraps_in_reverse(old @route.wraps, @route.wraps, target) }
+  claim @paid_out == old @paid_out and @full_length == old @full_length
+  claim @route.anchor == old @route.anchor
+
+  var route = @route
+  route.drag_to(target, @tooth.ridges)
+  length = route.length()
+  if length > @paid_out { return :too_short(length - @paid_out, route.pivot()) }
+  if not is_clear(route, @tooth) { return :blocked }
+  @route = route
+  :moved
+}
