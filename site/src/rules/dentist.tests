@@ -1,0 +1,68 @@
+import ./blocks { at, block }
+import ./tooth { Outline, Tooth }
+
+// A dentist who hangs a meter below the origin, with ten meters of rope in all.
+fn hanging(outlines: List<Outline>, sideways_speed: F64) -> Dentist {
+  rope = Rope.hang(Tooth(outlines), at(0.0, 0.0), at(0.0, 100.0), 100_000) else panic("no room")
+  Dentist(rope, vec2(sideways_speed, 0.0))
+}
+
+fn Dentist.run(edit self, ticks: Int) {
+  for _ in 0..ticks { @tick(true) }
+}
+
+fn Dentist.grip(edit self, ticks: Int) {
+  for _ in 0..ticks { @tick(false) }
+}
+
+test "a gripped rope holds the dentist up" {
+  var dentist = hanging([], 0.0)
+  dentist.grip(240)
+  expect dentist.position().y.is_near(100.0, 0.1)
+}
+
+test "a running rope is paid out as far as the dentist falls, until there's none left" {
+  var dentist = hanging([], 0.0)
+  dentist.run(120)
+
+  // With friction, a second's fall is about g/k - g(1 - e^-k)/k², which is 229 cm.
+  expect dentist.position().y.is_near(329.0, 3.0) and dentist.rope.slack() == 0
+  dentist.run(600)
+  expect dentist.rope.spare() == 0 and dentist.position().length() <= 1000.0
+}
+
+test "a grip turns the fall into a swing, the way that the rope was turning" {
+  drift = each(-5.0, 5.0)
+  var dentist = hanging([], drift)
+  dentist.run(60)
+  falling = dentist.velocity.y
+  dentist.grip(1)
+  expect 0.9 * falling < dentist.velocity.x * drift.sign() < falling
+  expect dentist.velocity.y.abs() < 10.0
+}
+
+test "even a dentist who hangs dead still can start a swing" {
+  var dentist = hanging([], 0.0)
+  dentist.run(60)
+  dentist.grip(30)
+  expect dentist.position().x.abs() > 40.0
+}
+
+test "a ridge shortens the swing, and whips the dentist up beneath an overhang" {
+  // A long fall to the left of the anchor ends in a swing back to the right.
+  var dentist = hanging([block(20.0, 200.0, 400.0, 260.0)], -1.0)
+  dentist.run(120)
+  var highest = dentist.position()
+  for _ in 0..90 {
+    dentist.tick(false)
+    if dentist.position().y < highest.y { highest = dentist.position() }
+  }
+
+  expect highest.y.is_near(260.0 + body_radius, 0.5) and 60.0 < highest.x < 90.0
+}
+
+test "a dentist who lands on a ledge comes to rest on top of it" {
+  var dentist = hanging([block(-100.0, 300.0, 100.0, 305.0)], 0.0)
+  dentist.run(600)
+  expect dentist.position() == vec2(0.0, 300.0 - body_radius)
+}
