@@ -1,0 +1,107 @@
+// One trip down a molar, from the first swing to whichever way it ends.
+import vectors { vec2 }
+import ./dentist { Dentist, body_radius, ticks_per_second }
+import ./geometry { Point, Segment, Vector, grains_per_centimeter }
+import ./molar { Molar, Plan, carve, gum_depth }
+import ./rope { Rope }
+import ./scorecard { Cleaning, Scorecard }
+import ./tooth { Surface }
+
+pub const brush_reach = 66.0
+pub const tender_radius = 26.0
+pub const flinch_limit = 3
+
+// The rope is tied to a toothpick that lies across the cusps.
+pub const anchor = vec2(0.0, -14.0)
+const first_position = vec2(-70.0, 120.0)
+
+// A flinch throws the dentist off and shakes some rope loose. The giant is then numb for a moment.
+const flinch_speed = 380.0
+const slip_ticks = ticks_per_second / 2
+const numb_ticks = ticks_per_second * 2
+
+const last_swing_ticks = ticks_per_second * 4
+
+pub type Ending = spotless | spat_out | out_of_rope | landed
+pub type Event = cleaned(Cleaning) | flinched(Surface)
+
+pub type Descent {
+  pub readonly molar: Frozen<Molar>,
+  pub readonly dentist: Dentist,
+  pub readonly scorecard: Scorecard,
+  pub readonly ticks: Size = 0,
+  pub readonly ending: Ending? = none,
+  flinched_at: Size? = none,
+  ticks_without_rope: Size = 0,
+}
+
+pub fn Descent.new(plan: Plan) -> Descent {
+  molar = carve(plan)
+  length = Int(plan.rope_meters) * 100 * grains_per_centimeter
+  rope = Rope.hang(molar.tooth, Point.nearest(anchor), Point.nearest(first_position), length)
+  Descent {
+    dentist: Dentist(rope else panic("there's no room to hang the rope"), vec2(0.0, 0.0)),
+    scorecard: Scorecard(molar.cavities.size),
+    molar: Frozen.of(molar),
+  }
+}
+
+pub fn Descent.tick(edit self, is_holding: Bool) -> List<Event> {
+  claim if old @ending is not none { identical(self, old self) }
+
+  if @ending is not none { return [] }
+  @ticks += 1
+  @dentist.tick(is_holding or @has_flinched_within(slip_ticks))
+  if @dentist.rope.spare() == 0 { @ticks_without_rope += 1 }
+  var events = @brush()
+  if @touched_tender_spot() is some(spot) { events.push(@flinch(spot)) }
+  @ending = @ending_now()
+  events
+}
+
+pub fn Descent.is_wincing(self) -> Bool { @has_flinched_within(numb_ticks) }
+
+fn Descent.has_flinched_within(self, ticks: Int) -> Bool {
+  @flinched_at is some(tick) and @ticks - tick < ticks
+}
+
+fn Descent.brush(edit self) -> List<Event> {
+  var events = List<Event>()
+  for number, cavity in @molar.cavities {
+    if not can_reach(@dentist, cavity, brush_reach) { continue }
+    if @scorecard.clean(number, @ticks) is some(cleaning) { events.push(:cleaned(cleaning)) }
+  }
+
+  events
+}
+
+fn Descent.touched_tender_spot(self) -> Surface? {
+  if @is_wincing() { return none }
+  @molar.tender_spots.first_where(spot => can_reach(@dentist, spot, tender_radius + body_radius))
+}
+
+// Nothing can be reached through the tooth, however thin it is there.
+fn can_reach(dentist: Dentist, spot: Surface, reach: F64) -> Bool {
+  if (dentist.position() - spot.at).length() > reach { return false }
+  sight_line = Segment {
+    from: dentist.rope.route.end,
+    to: Point.nearest(spot.at + spot.outward * 8.0),
+  }
+
+  dentist.rope.tooth.is_clear_of(sight_line)
+}
+
+fn Descent.flinch(edit self, spot: Surface) -> Event {
+  @scorecard.flinch()
+  @flinched_at = @ticks
+  @dentist.throw(spot.outward * flinch_speed)
+  :flinched(spot)
+}
+
+fn Descent.ending_now(self) -> Ending? {
+  if @scorecard.is_spotless() { return :spotless }
+  if @scorecard.flinches >= flinch_limit { return :spat_out }
+  if @dentist.position().y + body_radius >= gum_depth { return :landed }
+  if @ticks_without_rope >= last_swing_ticks { return :out_of_rope }
+  none
+}

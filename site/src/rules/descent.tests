@@ -1,0 +1,71 @@
+import ./molar { Bump }
+
+// The first swing passes just over this bump, and nothing ever comes near the far cavity.
+const near_bump = Bump { x: 0.0, y: 172.0, radius: 12.0 }
+const bump_top = vec2(0.0, 150.0)
+const far_cavity = vec2(-400.0, 2000.0)
+
+fn start(cavities: List<Vector> = [], tender_spots: List<Vector> = []) -> Descent {
+  Descent(Plan { rope_meters: 40, bumps: [near_bump], cavities, tender_spots })
+}
+
+fn Descent.play(edit self, seconds: Int, is_holding: Bool = false) -> List<Event> {
+  var events = List<Event>()
+  for _ in 0..seconds * ticks_per_second { events.append(@tick(is_holding)) }
+  events
+}
+
+test "swinging past a cavity again and again scores it once" {
+  var descent = start(cavities: [far_cavity, bump_top])
+  events = descent.play(10)
+  expect events is [:cleaned(Cleaning { cavity: 1, .. })]
+  expect descent.scorecard.score == 100 and descent.ending is none
+}
+
+test "cleaning the last cavity ends the descent" {
+  var descent = start(cavities: [bump_top])
+  _ = descent.play(1)
+  expect descent.ending == :spotless
+}
+
+test "the brush doesn't reach through a bump" {
+  var descent = start(cavities: [vec2(0.0, 200.0)])
+  var nearest = 1000.0
+  for _ in 0..ticks_per_second {
+    expect descent.tick(false).is_empty()
+    nearest = min(nearest, (descent.dentist.position() - descent.molar.cavities[0].at).length())
+  }
+
+  expect nearest < brush_reach
+}
+
+test "a tender spot makes the giant flinch once, and the rope slips" {
+  var descent = start(cavities: [far_cavity], tender_spots: [bump_top])
+  while descent.tick(false).is_empty() {}
+  expect descent.dentist.velocity == vec2(0.0, -380.0)
+  expect descent.tick(false).is_empty() and descent.dentist.hold == :running
+  expect descent.scorecard.flinches == 1
+}
+
+test "the third flinch ends the descent" {
+  var descent = start(cavities: [far_cavity], tender_spots: [bump_top])
+  descent.scorecard.flinch()
+  descent.scorecard.flinch()
+  while descent.tick(false).is_empty() { expect descent.ending is none }
+  expect descent.ending == :spat_out
+}
+
+test "when the rope runs out, there are four seconds for a last swing" {
+  var descent = Descent(Plan { rope_meters: 3, cavities: [far_cavity] })
+  while descent.dentist.rope.spare() > 0 { _ = descent.tick(true) }
+  _ = descent.play(3)
+  expect descent.ending is none
+  _ = descent.play(1)
+  expect descent.ending == :out_of_rope
+}
+
+test "reaching the gum ends the descent" {
+  var descent = Descent(Plan { rope_meters: 40, cavities: [far_cavity] })
+  _ = descent.play(10, is_holding: true)
+  expect descent.ending == :landed and descent.dentist.position().y < gum_depth
+}
