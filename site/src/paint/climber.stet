@@ -23,7 +23,7 @@ pub fn paint_toothpick(pen: Pen) {
 }
 
 pub fn paint_rope(pen: Pen, rope: Rope) {
-  bends = rope.route.sections().map(section => section.to.position())
+  bends = rope.sections().map(section => section.to.position())
   path = path_through([rope.route.anchor.position()] + bends)
   stroke_path(pen, path, 5.0, ink)
   stroke_path(pen, path, 3.0, rope_color)

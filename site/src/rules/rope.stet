@@ -1,5 +1,5 @@
 // A rope on a tooth. The physics can only propose where its end should go, and this file decides.
-import ./geometry { Point, are_apart }
+import ./geometry { Point, Segment, are_apart }
 import ./route { Route, unwraps_in_reverse }
 import ./tooth { Tooth }
 
@@ -11,11 +11,14 @@ pub type Rope {
   pub readonly full_length: Size,
 }
   // The rope never cuts through the tooth.
-  claim every section in @route.sections() {
-    every edge in @tooth.edges { are_apart(section, edge) }
-  }
+  claim is_clear(@route, @tooth)
   // Its stretched sections never total more than the length paid out, and that's limited.
   claim @route.sections().sum(section => section.length()) <= @paid_out <= @full_length
+
+spec fn is_clear(route: Route, tooth: Tooth) -> Bool {
+  tooth.is_clear_of(route.free_section())
+    and every wrap in route.wraps { tooth.is_clear_of(wrap.section()) }
+}
 
 // A rope that's too short says by how much, and which point its end would have been swinging from.
 pub type Answer = moved | too_short(shortfall: Size, pivot: Point) | blocked
@@ -23,12 +26,21 @@ pub type Answer = moved | too_short(shortfall: Size, pivot: Point) | blocked
 // A straight rope with no slack. It's none if the tooth is in the way, or the rope won't reach.
 pub fn Rope.hang(take tooth: Tooth, anchor: Point, end: Point, full_length: Size) -> Rope? {
   route = Route(anchor, end)
-  if route.length() > full_length or not is_clear(route, tooth) { return none }
+  if route.length() > full_length or not tooth.is_clear_of(route.free_section()) { return none }
   Rope { tooth: Frozen.of(tooth), route, paid_out: route.length(), full_length }
 }
 
-fn is_clear(route: Route, tooth: Tooth) -> Bool {
-  route.sections().all(section => tooth.is_clear_of(section))
+// The rope as it's drawn. It's in one piece, and all of it keeps the rules.
+pub fn Rope.sections(self) -> List<Segment> {
+  claim result.first()?.from == @route.anchor and result.last()?.to == @route.end
+  claim every i in 1..result.size { result[i - 1].to == result[i].from }
+  claim every section in result {
+    every edge in @tooth.edges { are_apart(section, edge) }
+  }
+
+  claim result.sum(section => section.length()) <= @paid_out
+
+  @route.sections()
 }
 
 pub fn Rope.spare(self) -> Size { @full_length - @paid_out }
@@ -51,7 +63,18 @@ pub fn Rope.move_end(edit self, target: Point) -> Answer {
   route.drag_to(target, @tooth.ridges)
   length = route.length()
   if length > @paid_out { return :too_short(length - @paid_out, route.pivot()) }
-  if not is_clear(route, @tooth) { return :blocked }
+  if not @would_be_clear(route) { return :blocked }
   @route = route
   :moved
+}
+
+// A wrap that the rope already has is known to be clear, and most moves change none of them.
+fn Rope.would_be_clear(self, route: Route) -> Bool {
+  claim result == is_clear(route, @tooth)
+
+  for i, wrap in route.wraps {
+    if @route.wraps.get(i) != wrap and not @tooth.is_clear_of(wrap.section()) { return false }
+  }
+
+  @tooth.is_clear_of(route.free_section())
 }
