@@ -10,11 +10,14 @@ const tick_seconds = 1.0 / F64(ticks_per_second)
 pub const body_radius = 16.0
 
 const gravity = vec2(0.0, 640.0)
-const air_drag = 0.00016
-const running_friction = 1.1
+const air_drag = 0.0002
+const running_friction = 0.9
 
-// A grip keeps this share of the speed of the fall, and a bounce this share of an impact.
-const grip_efficiency = 0.92
+// The dentist kicks into each grip, so a swing starts this much faster than the fall that it ends.
+// Without that, no swing could climb back up to the overhang that it fell from.
+const grip_boost = 1.4
+
+// A bounce keeps this share of an impact.
 const bounciness = 0.5
 const gentlest_bounce = 70.0
 
@@ -115,7 +118,7 @@ fn Dentist.swing(edit self) {
   if falling <= 0.0 { return }
   sideways = @outward().perpendicular()
   drift = @velocity.dot(sideways)
-  gained = if @hold != :gripped and not @is_on_enamel { falling * grip_efficiency } else { 0.0 }
+  gained = if @hold != :gripped and not @is_on_enamel { falling * grip_boost } else { 0.0 }
   @velocity = sideways * (drift * drift + gained * gained).sqrt().copysign(drift)
   @hold = :gripped
 }

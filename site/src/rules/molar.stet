@@ -9,7 +9,8 @@ pub const gum_depth = 2500.0
 pub const groove_half_width = 400.0
 
 const corners_per_bump = 24
-const smoothing_rounds = 3
+const smoothing_rounds = 4
+const shortest_edge_to_split = 28.0
 
 // A plan only has to put a spot roughly, and it's moved to the nearest enamel.
 const farthest_spot = 120.0
@@ -82,12 +83,16 @@ fn ledge_corners(ledge: Ledge) -> List<Vector> {
   ]
 }
 
-// This is Chaikin's way to round off a polygon.
+// This is Chaikin's way to round off a polygon, except that short edges gain no more corners.
 fn with_corners_cut(corners: [Vector]) -> List<Vector> {
   var rounded = List<Vector>()
   for i, corner in corners {
     next = corners[(i + 1) % corners.size]
-    rounded.extend([corner.mix(next, 0.25), corner.mix(next, 0.75)])
+    if (next - corner).length() < shortest_edge_to_split {
+      rounded.push(corner.mix(next, 0.5))
+    } else {
+      rounded.extend([corner.mix(next, 0.25), corner.mix(next, 0.75)])
+    }
   }
 
   rounded

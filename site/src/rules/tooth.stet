@@ -52,7 +52,7 @@ pub fn Tooth.is_clear_of(self, section: Segment) -> Bool {
   @edges.all(edge => are_apart(section, edge))
 }
 
-// The enamel that's nearest to a position outside the tooth, if there's any within reach.
+// The enamel that's nearest to a position, if there's any within reach.
 pub fn Tooth.surface_near(self, position: Vector, reach: F64) -> Surface? {
   (low, high) = (Point.nearest(position - reach), Point.nearest(position + reach))
   var nearest: Surface? = none
@@ -63,7 +63,9 @@ pub fn Tooth.surface_near(self, position: Vector, reach: F64) -> Surface? {
     distance = (position - at).length()
     if distance < least_distance {
       least_distance = distance
-      nearest = Surface { at, outward: (position - at).normalize() else outward_from(edge) }
+      is_outside = (position - at).dot(outward_from(edge)) > 0.0
+      outward = if is_outside { (position - at) / distance } else { outward_from(edge) }
+      nearest = Surface { at, outward }
     }
   }
 

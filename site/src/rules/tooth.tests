@@ -26,3 +26,7 @@ test "the nearest enamel is found only within reach" {
   expect square.surface_near(vec2(103.0, -4.0), 10.0)?.at == vec2(100.0, 0.0)
   expect square.surface_near(vec2(25.0, 111.0), 10.0) is none
 }
+
+test "the way out leads outward even from inside the tooth" {
+  expect square.surface_near(vec2(25.0, 95.0), 10.0)?.outward == vec2(0.0, 1.0)
+}

@@ -1,0 +1,23 @@
+// The giants in the waiting room.
+import ./molar { Plan }
+import ./plans
+
+pub table Patient | title: Str        | complaint: Str {
+  bramble         | "Old Bramble"     | "Ate an orchard, trees and all."
+  brine           | "Captain Brine"   | "Bit a ship full of molasses."
+  granite         | "Granny Granite"  | "Sucks on boulders after dinner."
+  frost           | "Jarl Frostbeard" | "Chews glaciers, with syrup."
+  cinder          | "Queen Cinder"    | "Drinks her toffee from the volcano."
+}
+
+pub fn Patient.plan(self) -> Plan {
+  match self {
+    :bramble => plans.zigzag
+    :brine => plans.reefs
+    :granite => plans.pearls
+    :frost => plans.icefall
+    :cinder => plans.switchbacks
+  }
+}
+
+pub fn Patient.next(self) -> Patient? { Patient.all.get(Int(self) + 1) }

@@ -1,0 +1,89 @@
+import ./dentist { body_radius, ticks_per_second }
+import ./descent { Descent }
+import ./geometry { Vector }
+import ./tooth { Tooth }
+
+// How many tenths of a second to grip the rope for, and then how many to let it run for.
+type Tenths = Int where 0 <= it <= 25
+type Press = (Tenths, Tenths)
+
+// Whether the button is down, for each tick.
+fn button_states(presses: [Press]) -> List<Bool> {
+  tenth = ticks_per_second / 10
+  presses.flat_map(
+    ((grip, run)) => List.filled(grip * tenth, false) + List.filled(run * tenth, true)
+  )
+}
+
+// A search over random presses found these. A change to the physics or to a plan needs new ones.
+fn perfect_presses(patient: Patient) -> List<Press> {
+  match patient {
+    :bramble => [(20, 6), (8, 14), (5, 12), (9, 17), (4, 15), (6, 15), (9, 19)]
+    :brine => [
+      (17, 13), (5, 12), (9, 16), (18, 15), (11, 11), (18, 15), (6, 13), (6, 6), (13, 7), (5, 6),
+    ]
+    :granite => [(8, 15), (19, 8), (9, 3), (6, 19), (15, 12), (16, 5), (19, 7), (7, 19), (23, 20)]
+    :frost => [
+      (19, 14), (8, 7), (22, 9), (7, 20), (18, 10), (13, 18), (4, 14), (25, 3), (6, 6), (4, 18),
+    ]
+    :cinder => [
+      (22, 14), (5, 13), (20, 11), (4, 12), (24, 6), (17, 12), (6, 12), (15, 3), (11, 7), (6, 19),
+      (17, 14), (4, 5),
+    ]
+  }
+}
+
+test "every patient can be given three stars in one descent" {
+  patient = each(Patient.all)
+  var descent = Descent(patient.plan())
+  for is_holding in button_states(perfect_presses(patient)) { _ = descent.tick(is_holding) }
+  expect descent.ending == :spotless and descent.scorecard.stars() == 3
+}
+
+test "just holding the button down ends the descent, and earns no star" {
+  var descent = Descent(each(Patient.all).plan())
+  for _ in 0..30 * ticks_per_second { _ = descent.tick(true) }
+  expect descent.ending is not none and descent.scorecard.stars() == 0
+}
+
+// This counts crossings in floats, so it shares nothing with the rope's own check.
+fn is_inside(tooth: Tooth, point: Vector) -> Bool {
+  crossings = tooth.edges.count(edge => {
+    (a, b) = (edge.from.position(), edge.to.position())
+    (a.y > point.y) != (b.y > point.y)
+      and point.x < a.x + (point.y - a.y) / (b.y - a.y) * (b.x - a.x)
+  })
+
+  crossings % 2 == 1
+}
+
+fn expect_natural_rope(descent: Descent) {
+  rope = descent.dentist.rope
+  sections = rope.sections()
+  for section in sections {
+    expect not is_inside(rope.tooth, section.from.position().mix(section.to.position(), 0.5))
+  }
+
+  length = sections.sum(section => (section.to.position() - section.from.position()).length())
+  expect length <= F64(rope.paid_out) / 100.0 + 1e-9
+
+  // The rope doesn't cling to a ridge that it has swung away from.
+  for i, wrap in rope.route.wraps { expect not wrap.is_undone_by(sections[i + 1].to) }
+}
+
+test "however the button is pressed, the rope lies naturally" (
+  patient: Patient,
+  presses: [Press; 14],
+) {
+  set_time_limit(120s)
+  var descent = Descent(patient.plan())
+  for is_holding in button_states(presses) {
+    _ = descent.tick(is_holding)
+    if descent.ending is not none { break }
+
+    // The dentist only stops dead if the rope has refused a move.
+    expect descent.dentist.velocity.length() > 0.0
+    expect descent.molar.tooth.surface_near(descent.dentist.position(), body_radius / 2.0) is none
+    if descent.ticks % 30 == 0 { expect_natural_rope(descent) }
+  }
+}
