@@ -7,3 +7,10 @@ test "a wide screen shows the whole groove, and a phone follows the dentist acro
 test "the camera stops just below the gum" {
   expect close_shot(vec2(1600.0, 820.0), vec2(0.0, 2480.0)).center.y == 2310.0
 }
+
+test "a zoom starts on the wide shot, and ends on the close one" {
+  screen = each(vec2(1280.0, 800.0), vec2(390.0, 800.0))
+  (wide, close) = (wide_shot(screen), close_shot(screen, vec2(50.0, 900.0)))
+  expect (between(wide, close, 0.0).center - wide.center).length() < 0.001
+  expect between(wide, close, 1.0) == close
+}

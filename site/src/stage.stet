@@ -2,10 +2,8 @@
 import browser
 import vectors { vec2 }
 import ./button
-import ./camera
 import ./game
-import ./paint/climber
-import ./paint/enamel
+import ./scene
 import ./paint/shapes { Pen }
 import ./rules/geometry { Vector }
 
@@ -34,7 +32,7 @@ fn animate(canvas: HTMLCanvasElement) {
     now = await Window.next_frame()
     game.advance(min((now - last_frame) / 1000.0, longest_frame))
     last_frame = now
-    paint_scene(pen, prepare(pen), now / 1000.0)
+    scene.paint(pen, prepare(pen), now / 1000.0)
   }
 }
 
@@ -51,18 +49,4 @@ fn prepare(pen: Pen) -> Vector {
   pen.line_cap = :round
   pen.line_join = :round
   size
-}
-
-fn paint_scene(pen: Pen, screen: Vector, seconds: F64) {
-  shot = camera.close_shot(screen, game.focus)
-  pen.translate(screen.x / 2.0, screen.y / 2.0)
-  pen.scale(shot.zoom, shot.zoom)
-  pen.translate(-shot.center.x, -shot.center.y)
-
-  outline = enamel.outline_path(game.descent.molar.tooth)
-  enamel.paint_groove(pen, outline)
-  enamel.paint_solid(pen, outline)
-  climber.paint_rope(pen, game.descent.dentist.rope)
-  climber.paint_toothpick(pen)
-  climber.paint_dentist(pen, game.descent.dentist, seconds)
 }

@@ -1,0 +1,31 @@
+// Puts the pictures together into one frame.
+import browser
+import ./camera
+import ./game
+import ./paint/climber
+import ./paint/costumes { costume_of }
+import ./paint/enamel
+import ./paint/giant
+import ./paint/shapes { Pen }
+import ./rules/geometry { Vector }
+
+pub fn paint(pen: Pen, screen: Vector, seconds: F64) {
+  close = camera.close_shot(screen, game.focus)
+  shot = camera.between(camera.wide_shot(screen), close, game.closeness)
+  pen.translate(screen.x / 2.0, screen.y / 2.0)
+  pen.scale(shot.zoom, shot.zoom)
+  pen.translate(-shot.center.x, -shot.center.y)
+
+  if game.closeness < 1.0 {
+    giant.paint_face(pen, costume_of(game.patient), :anxious, seconds)
+  }
+
+  giant.paint_mouth(pen, seconds)
+  outline = enamel.outline_path(game.descent.molar.tooth)
+  enamel.paint_groove(pen, outline)
+  enamel.paint_solid(pen, outline)
+  giant.paint_gum(pen)
+  climber.paint_rope(pen, game.descent.dentist.rope)
+  climber.paint_toothpick(pen)
+  climber.paint_dentist(pen, game.descent.dentist, seconds)
+}
