@@ -6,6 +6,7 @@ import ./paint/climber
 import ./paint/costumes { costume_of }
 import ./paint/enamel
 import ./paint/giant
+import ./paint/spots
 import ./paint/shapes { Pen }
 import ./rules/geometry { Vector }
 
@@ -25,6 +26,7 @@ pub fn paint(pen: Pen, screen: Vector, seconds: F64) {
   enamel.paint_groove(pen, outline)
   enamel.paint_solid(pen, outline)
   giant.paint_gum(pen)
+  spots.paint(pen, game.descent, outline, seconds)
   climber.paint_rope(pen, game.descent.dentist.rope)
   climber.paint_toothpick(pen)
   climber.paint_dentist(pen, game.descent.dentist, seconds)

@@ -62,3 +62,8 @@ pub fn path_through(points: [Vector]) -> Path2D {
   for point in points { path.line_to(point.x, point.y) }
   path
 }
+
+pub fn sparkle(pen: Pen, at: Vector, radius: F64, color: Str) {
+  star = "M0-1 Q.15-.15 1 0 Q.15 .15 0 1 Q-.15 .15-1 0 Q-.15-.15 0-1Z"
+  placed(pen, at, 0.0, radius, () => fill(pen, star, color))
+}
