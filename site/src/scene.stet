@@ -6,6 +6,8 @@ import ./paint/climber
 import ./paint/costumes { costume_of }
 import ./paint/enamel
 import ./paint/giant
+import ./paint/trail
+import ./rules/forecast { Forecast }
 import ./paint/spots
 import ./paint/shapes { Pen }
 import ./rules/geometry { Vector }
@@ -27,7 +29,14 @@ pub fn paint(pen: Pen, screen: Vector, seconds: F64) {
   enamel.paint_solid(pen, outline)
   giant.paint_gum(pen)
   spots.paint(pen, game.descent, outline, seconds)
+  paint_forecast(pen, seconds)
   climber.paint_rope(pen, game.descent.dentist.rope)
   climber.paint_toothpick(pen)
   climber.paint_dentist(pen, game.descent.dentist, seconds)
+}
+
+// The forecast matters most while the rope is running, so it's fainter the rest of the time.
+fn paint_forecast(pen: Pen, seconds: F64) {
+  opacity = if game.descent.dentist.hold == :running { 1.0 } else { 0.35 }
+  trail.paint(pen, Forecast.of(game.descent), game.descent.molar, opacity, seconds)
 }
