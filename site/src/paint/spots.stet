@@ -16,13 +16,12 @@ pub fn paint(pen: Pen, descent: Descent, enamel: Path2D, seconds: F64) {
 
     // Each cavity keeps its own time, so that they don't all wobble together.
     phase = seconds + F64(number) * 1.3
-    standing_on(pen, cavity, () => {
-      if descent.scorecard.is_clean(number) {
-        paint_filling(pen, phase)
-      } else {
-        paint_hole(pen, boldness, phase)
-      }
-    })
+    if descent.scorecard.is_clean(number) {
+      standing_on(pen, cavity, () => paint_filling(pen, phase))
+    } else {
+      standing_on(pen, cavity, () => paint_hole(pen, phase))
+      paint_lurking_germ(pen, cavity, boldness, phase)
+    }
   }
 
   for spot in descent.molar.tender_spots { standing_on(pen, spot, () => paint_sore(pen, seconds)) }
@@ -50,7 +49,7 @@ fn paint_stains(pen: Pen, descent: Descent, enamel: Path2D) {
   pen.restore()
 }
 
-fn paint_hole(pen: Pen, boldness: F64, phase: F64) {
+fn paint_hole(pen: Pen, phase: F64) {
   for x in [-24.0, 2.0, 25.0] {
     rise = (phase * 0.5 + x * 0.013).floor_mod(1.0)
     whiff = "M{x} {-14.0 - rise * 30.0} q-6-6 0-12 t0-12"
@@ -58,14 +57,12 @@ fn paint_hole(pen: Pen, boldness: F64, phase: F64) {
   }
 
   fill(pen, "M-28 0 Q0-7 28 0 L24 13 L14 16 L8 25 L-6 21 L-17 22 L-21 11Z", "#3b2113")
-  at = vec2(0.0, 9.0 - boldness * (20.0 + (phase * 4.0).sin() * 2.0))
-  placed(
-    pen,
-    at,
-    (phase * 2.6).sin() * 0.16,
-    0.55 + boldness * 0.45,
-    () => paint_germ(pen, boldness),
-  )
+}
+
+fn paint_lurking_germ(pen: Pen, cavity: Surface, boldness: F64, phase: F64) {
+  at = cavity.at + cavity.outward * (boldness * (20.0 + (phase * 4.0).sin() * 2.0) - 9.0)
+  wobble = (phase * 2.6).sin() * 0.16
+  placed(pen, at, wobble, 0.6 + boldness * 0.45, () => paint_germ(pen, boldness))
 }
 
 // In the dark, only a germ's eyes show.

@@ -10,7 +10,7 @@ pub const groove_half_width = 400.0
 
 const corners_per_bump = 24
 const smoothing_rounds = 4
-const shortest_edge_to_split = 28.0
+const shortest_edge_to_split = 14.0
 
 // A plan only has to put a spot roughly, and it's moved to the nearest enamel.
 const farthest_spot = 120.0

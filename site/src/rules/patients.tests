@@ -18,17 +18,17 @@ fn button_states(presses: [Press]) -> List<Bool> {
 // A search over random presses found these. A change to the physics or to a plan needs new ones.
 fn perfect_presses(patient: Patient) -> List<Press> {
   match patient {
-    :bramble => [(20, 6), (8, 14), (5, 12), (9, 17), (4, 15), (6, 15), (9, 19)]
+    :bramble => [(24, 20), (13, 7), (5, 11), (4, 9), (13, 6), (7, 18), (18, 9)]
     :brine => [
-      (17, 13), (5, 12), (9, 16), (18, 15), (11, 11), (18, 15), (6, 13), (6, 6), (13, 7), (5, 6),
+      (4, 18), (10, 11), (5, 12), (23, 14), (8, 8), (4, 15), (7, 16), (21, 16), (15, 6), (4, 11),
     ]
-    :granite => [(8, 15), (19, 8), (9, 3), (6, 19), (15, 12), (16, 5), (19, 7), (7, 19), (23, 20)]
+    :granite => [(8, 15), (19, 8), (9, 3), (6, 19), (9, 13), (25, 8), (14, 19), (19, 6)]
     :frost => [
-      (19, 14), (8, 7), (22, 9), (7, 20), (18, 10), (13, 18), (4, 14), (25, 3), (6, 6), (4, 18),
+      (4, 14), (12, 7), (21, 9), (11, 19), (18, 5), (22, 18), (16, 5), (16, 3), (18, 6), (9, 10),
     ]
     :cinder => [
-      (22, 14), (5, 13), (20, 11), (4, 12), (24, 6), (17, 12), (6, 12), (15, 3), (11, 7), (6, 19),
-      (17, 14), (4, 5),
+      (22, 14), (5, 13), (8, 16), (25, 6), (6, 11), (18, 12), (22, 11), (16, 15), (25, 7), (21, 15),
+      (6, 15),
     ]
   }
 }
