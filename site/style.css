@@ -1,12 +1,29 @@
 @import "stet/look";
 
-@palette { color: #19b8a6 }
+@palette { color: #0f8f83 }
+
+:root {
+  --ink: #33203a;
+  --faded-ink: #6d5a70;
+  --paper: #fffaf0;
+  --shade: #eadbc6;
+  --mint: #7ff0d8;
+  --rope: #ffb627;
+  --sore: #ff3d63;
+  --radius: 12px;
+  --font-sans: ui-rounded, "SF Pro Rounded", Nunito, "Trebuchet MS", system-ui, sans-serif;
+  --font-heading: var(--font-sans);
+}
 
 main {
   position: fixed;
   inset: 0;
-  overflow: hidden;
-  background: #2a0f26;
+  overflow: clip;
+  background: #2f0c26;
+  color: var(--ink);
+  user-select: none;
+  -webkit-user-select: none;
+  -webkit-tap-highlight-color: transparent;
 }
 
 .stage {
@@ -14,8 +31,153 @@ main {
   inset: 0;
   width: 100%;
   height: 100%;
+  cursor: pointer;
   touch-action: none;
-  user-select: none;
-  -webkit-user-select: none;
-  -webkit-tap-highlight-color: transparent;
+}
+
+dl, dd { margin: 0 }
+dd { font-size: 1.35rem; font-weight: 800; font-variant-numeric: tabular-nums; white-space: nowrap }
+dt { color: var(--faded-ink); font-size: 0.72rem; font-weight: 700; letter-spacing: 0.04em }
+
+/* The menu and the report. `wide_shot` in camera.stet leaves this part of the screen for them. */
+
+.clipboard {
+  position: absolute;
+  top: 50%;
+  right: 56%;
+  translate: 0 -50%;
+  display: grid;
+  gap: 0.9rem;
+  width: min(28rem, 42%);
+  max-height: calc(100% - 1.5rem);
+  padding: 1.6rem 1.6rem 0;
+  overflow-y: auto;
+  border: 3px solid var(--ink);
+  border-radius: 22px;
+  background: var(--paper);
+  box-shadow: 0 8px 0 rgb(0 0 0 / 0.25);
+  animation: arrive 0.5s ease-out;
+}
+
+@keyframes arrive { from { opacity: 0; transform: translateY(2rem) } }
+
+.clipboard h1 { margin: 0; font-size: clamp(1.6rem, 3.4vw, 2.7rem); font-weight: 900; line-height: 1.05 }
+.clipboard h1 small { display: block; color: #0b7a70; font-size: 0.52em; font-weight: 800; line-height: 1.3 }
+.clipboard p { margin: 0; font-size: 1rem }
+
+.clipboard footer {
+  position: sticky;
+  bottom: 0;
+  display: flex;
+  flex-wrap: wrap;
+  gap: 0.7rem;
+  padding: 0.4rem 0 1.6rem;
+  background: var(--paper);
+}
+
+.clipboard footer button {
+  flex: 1;
+  min-height: 2.7rem;
+  border: 2px solid var(--ink);
+  background: white;
+  box-shadow: 0 3px 0 var(--ink);
+  color: var(--ink);
+  font-weight: 800;
+}
+
+.clipboard footer .go { flex-basis: 100%; min-height: 3.2rem; background: var(--rope); font-size: 1.25rem }
+.clipboard footer button:hover { filter: brightness(0.96) }
+.clipboard footer button:active { translate: 0 3px; box-shadow: none }
+
+.patients { display: grid; gap: 0.15rem }
+.patients small { display: block; color: var(--faded-ink); font-size: 0.8rem }
+
+.patients button {
+  display: flex;
+  align-items: center;
+  justify-content: space-between;
+  gap: 0.5rem;
+  padding: 0.4rem 0.7rem;
+  border: 2px solid transparent;
+  border-radius: var(--radius);
+  text-align: start;
+}
+
+.patients button:hover { background: #f4e8d4 }
+.patients [aria-pressed="true"], .patients [aria-pressed="true"]:hover { border-color: var(--ink); background: #c9f8ec }
+
+.stars, .flinches { display: flex; color: var(--shade) }
+.stars span, .flinches span { display: flex }
+.stars svg, .flinches svg { width: 1em; height: 1em; fill: currentColor; stroke: #bfae9f; stroke-width: 1.5 }
+.stars .earned svg { fill: var(--rope); stroke: var(--ink) }
+
+.report { text-align: center }
+.report .stars { justify-content: center; gap: 0.3rem; font-size: 3.6rem }
+.report dl { display: flex; justify-content: space-around; padding: 0.7rem 0; border-block: 2px dashed var(--shade) }
+
+/* During a descent. Presses go through these to the canvas. */
+
+.gauges, .prompt {
+  position: absolute;
+  background: var(--ink);
+  color: var(--paper);
+  pointer-events: none;
+}
+
+.gauges {
+  top: 1rem;
+  left: 1rem;
+  display: grid;
+  gap: 0.6rem;
+  width: 9.5rem;
+  padding: 0.9rem 1rem;
+  border: 2px solid #5d4566;
+  border-radius: 18px;
+}
+
+.gauges dt { color: #cdb8d4 }
+.coil { display: block; height: 0.5rem; overflow: hidden; border-radius: 1rem; background: #5d4566 }
+.coil span { display: block; height: 100%; background: repeating-linear-gradient(120deg, var(--rope) 0 5px, #b9770e 5px 7px) }
+.rope.low dd { color: #ff8fa5 }
+.flinches { padding-block: 0.25em; color: #5d4566 }
+.flinches .spent svg { fill: var(--sore); stroke: var(--paper) }
+.streak { margin-left: 0.4em; padding: 0 0.45em; border-radius: 1em; background: var(--mint); color: var(--ink) }
+
+.prompt {
+  bottom: 1.2rem;
+  left: 50%;
+  translate: -50%;
+  margin: 0;
+  padding: 0.6rem 1.3rem;
+  border: 2px solid var(--ink);
+  border-radius: 2rem;
+  font-weight: 800;
+  white-space: nowrap;
+}
+
+.prompt.held { background: var(--rope); color: var(--ink) }
+
+@media (orientation: portrait), (max-height: 560px) {
+  .clipboard { gap: 0.5rem; padding: 1rem 1rem 0 }
+  .clipboard p { font-size: 0.88rem }
+  .clipboard footer { padding-bottom: 1rem }
+  .patients button { padding-block: 0.25rem }
+  .patients button:not([aria-pressed="true"]) small { display: none }
+  .report .stars { font-size: 2.4rem }
+  .gauges dd { font-size: 1.05rem }
+}
+
+@media (orientation: portrait) {
+  .clipboard { inset: auto 50% 1rem auto; translate: 50%; width: min(30rem, 100% - 1.5rem); max-height: 58% }
+
+  .gauges {
+    inset: 0.5rem 0.5rem auto;
+    grid-template-columns: 1.1fr 1fr 1fr 1.1fr;
+    width: auto;
+    padding: 0.45rem 0.8rem 0.6rem;
+  }
+}
+
+@media (prefers-reduced-motion: reduce) {
+  .clipboard { animation: none }
 }

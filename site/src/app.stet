@@ -1,16 +1,32 @@
 // A game in which a tiny dentist swings down a giant's tooth on a rope.
 import ./button
+import ./game
 import ./stage { Stage }
+import ./views/gauges { Gauges }
+import ./views/menu { Menu }
+import ./views/report { Report }
 
 view Page() {
-  <main class="dark" on.keydown={press_key(event)} on.keyup={button.release(:key(event.key))}>
+  <main class="light" on.keydown={press_key(event)} on.keyup={release_key(event)}>
     <Stage/>
+    match game.phase {
+      :choosing => <Menu/>
+      :descending => <Gauges/>
+      :reviewing => <Report/>
+    }
   </main>
 }
 
 fn press_key(event: KeyEvent) {
-  if button.is_its_key(event) {
-    event.prevent_default()
-    button.press(:key(event.key))
-  }
+  if not button.is_its_key(event) { return }
+
+  // Someone who's still holding or tapping as a descent ends doesn't mean to dismiss the report.
+  if game.phase == :descending or game.closeness > 0.0 or event.repeat { event.prevent_default() }
+  if game.phase == :descending { button.press(:key(event.key)) }
+}
+
+fn release_key(event: KeyEvent) {
+  if not button.is_its_key(event) { return }
+  if game.phase == :descending { event.prevent_default() }
+  button.release(:key(event.key))
 }

@@ -1,12 +1,93 @@
-import test_tabs { TestColor, css, open_tab, wait }
+import test_tabs { TestColor, becomes_true, css, wait }
+import ./player { canvas, descend, is_rope_running, open_game, perfect_presses, play, readings }
 
 with test_tabs
 
 test "the tooth is painted on each side of the groove" {
-  tab = open_tab("/")
-  tab.resize(1200, 820)
-  wait(2s)
-  for x in [60.0, 1140.0] {
-    expect tab.color_at(css(".stage"), x, 600.0) == TestColor { r: 255, g: 250, b: 240, a: 255 }
+  tab = open_game()
+  descend(tab)
+  for x in [175.0, 660.0] {
+    expect tab.color_at(canvas, x, 330.0) == TestColor { r: 255, g: 250, b: 240, a: 255 }
   }
+}
+
+test "a descent starts with the chosen patient's rope and cavities" {
+  tab = open_game()
+  tab.click(css(".patients b", text: "Queen Cinder"))
+  descend(tab)
+
+  // The dentist starts 1.5 m along a rope of 27 m.
+  expect readings(tab) == ["25.5 m", "0 of 10", "", "0"]
+}
+
+test "the rope runs while a key is held, and stops when it's let go" {
+  key = each("space", "down")
+  tab = open_game()
+  descend(tab)
+  expect not is_rope_running(tab)
+  tab.key_down(key)
+  expect is_rope_running(tab) and tab.is_visible("Let go to swing")
+  tab.key_up(key)
+  expect not is_rope_running(tab) and tab.is_visible("Hold anywhere, or hold Space")
+}
+
+test "the rope runs until the last of the mouse and a key lets go" {
+  tab = open_game()
+  descend(tab)
+  tab.point_at(canvas, 400.0, 200.0)
+  tab.pointer_down()
+  tab.press("space")
+  expect is_rope_running(tab)
+  tab.pointer_up()
+  expect not is_rope_running(tab)
+}
+
+test "the rope is gripped when a touch is interrupted" {
+  tab = open_game()
+  descend(tab)
+  tab.finger_down(canvas, 400.0, 200.0)
+  expect is_rope_running(tab)
+  tab.cancel_touch()
+  expect not is_rope_running(tab)
+}
+
+test "the rope is gripped when the player leaves for another tab with the key down" {
+  tab = open_game()
+  descend(tab)
+  tab.key_down("space")
+  tab.hide()
+  wait(5s)
+  tab.show()
+  expect not is_rope_running(tab)
+}
+
+test "a perfect descent is scored and reported, and leads on to the next patient" {
+  tab = open_game()
+  descend(tab)
+  play(tab, perfect_presses[..3])
+  expect readings(tab)[1..] == ["2 of 5", "", "300"] and tab.texts(css(".streak")) == ["×3"]
+
+  // The last of these presses comes just after the report appears, and mustn't dismiss it.
+  play(tab, perfect_presses[3..])
+  wait(2s)
+  expect tab.has_text(css("h1"), "Spotless!")
+  expect tab.texts(css(".report dd")) == ["5 of 5", "0", "1,500"]
+  expect tab.count(css(".report .earned")) == 3
+
+  descend(tab, label: "Next patient")
+  expect readings(tab) == ["24.5 m", "0 of 8", "", "0"]
+}
+
+test "holding on to the end uses up the rope, and letting go then doesn't dismiss the report" {
+  tab = open_game()
+  descend(tab)
+  tab.key_down("space")
+  expect becomes_true(20s, () => tab.is_visible("Out of rope. Last swing!"))
+  expect readings(tab)[0] == "0.0 m"
+  wait(6s)
+  tab.key_up("space")
+  expect tab.has_text(css("h1"), "End of your rope")
+
+  descend(tab, label: "Go again")
+  expect readings(tab) == ["20.5 m", "0 of 5", "", "0"] and not is_rope_running(tab)
 }

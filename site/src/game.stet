@@ -6,6 +6,12 @@ import ./rules/patients { Patient }
 
 const zoom_seconds = 1.5
 
+// When a descent ends, the camera stays on it for this long before it pulls back.
+const linger_seconds = 1.2
+
+pub type Phase = choosing | descending | reviewing
+
+pub var phase = Phase.choosing
 pub var patient = Patient.bramble
 pub var descent = Descent(Patient.bramble.plan())
 
@@ -17,15 +23,44 @@ pub var closeness = 0.0
 
 // The part of a tick that the frames so far have left over.
 var ticks_due = 0.0
+var seconds_since_ending = 0.0
+
+pub fn choose(patient: Patient) {
+  @phase = :choosing
+  @patient = patient
+  @descent = Descent(patient.plan())
+  @ticks_due = 0.0
+  @seconds_since_ending = 0.0
+}
+
+pub fn start(patient: Patient) {
+  choose(patient)
+  @phase = :descending
+}
 
 pub fn advance(seconds: F64) {
-  @closeness = min(@closeness + seconds / zoom_seconds, 1.0)
-  if @closeness < 1.0 { return }
+  if @phase == :descending and @closeness == 1.0 {
+    if @descent.ending is none { play(seconds) } else { linger(seconds) }
+  }
+
+  move_camera(seconds)
+}
+
+fn linger(seconds: F64) {
+  @seconds_since_ending += seconds
+  if @seconds_since_ending >= linger_seconds { @phase = :reviewing }
+}
+
+fn move_camera(seconds: F64) {
+  direction = if @phase == :descending { 1.0 } else { -1.0 }
+  @closeness = (@closeness + direction * seconds / zoom_seconds).clamp(0.0, 1.0)
+  @focus = @focus.mix(@descent.dentist.position(), 1.0 - (-4.0 * seconds).exp())
+}
+
+fn play(seconds: F64) {
   @ticks_due += seconds * F64(ticks_per_second)
   while @ticks_due >= 1.0 {
     @ticks_due -= 1.0
     _ = @descent.tick(button.is_held)
   }
-
-  @focus = @focus.mix(@descent.dentist.position(), 1.0 - (-4.0 * seconds).exp())
 }

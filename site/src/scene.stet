@@ -20,7 +20,7 @@ pub fn paint(pen: Pen, screen: Vector, seconds: F64) {
   pen.translate(-shot.center.x, -shot.center.y)
 
   if game.closeness < 1.0 {
-    giant.paint_face(pen, costume_of(game.patient), :anxious, seconds)
+    giant.paint_face(pen, costume_of(game.patient), mood(), seconds)
   }
 
   giant.paint_mouth(pen, seconds)
@@ -39,4 +39,13 @@ pub fn paint(pen: Pen, screen: Vector, seconds: F64) {
 fn paint_forecast(pen: Pen, seconds: F64) {
   opacity = if game.descent.dentist.hold == :running { 1.0 } else { 0.35 }
   trail.paint(pen, Forecast.of(game.descent), game.descent.molar, opacity, seconds)
+}
+
+fn mood() -> giant.Mood {
+  descent = game.descent
+  match descent.ending {
+    none => if descent.is_wincing() { :wincing } else { :anxious }
+    some(:spat_out) => :wincing
+    some(_) => if descent.scorecard.stars() > 0 { :delighted } else { :anxious }
+  }
 }
