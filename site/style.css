@@ -91,6 +91,7 @@ dt { color: var(--faded-ink); font-size: 0.72rem; font-weight: 700; letter-spaci
 
 .patients { display: grid; gap: 0.15rem }
 .patients small { display: block; color: var(--faded-ink); font-size: 0.8rem }
+.patients .best { font-size: 1.2rem; text-align: end }
 
 .patients button {
   display: flex;
@@ -114,6 +115,7 @@ dt { color: var(--faded-ink); font-size: 0.72rem; font-weight: 700; letter-spaci
 .report { text-align: center }
 .report .stars { justify-content: center; gap: 0.3rem; font-size: 3.6rem }
 .report dl { display: flex; justify-content: space-around; padding: 0.7rem 0; border-block: 2px dashed var(--shade) }
+.record dt, .record dd { color: #0b7a70 }
 
 /* During a descent. Presses go through these to the canvas. */
 

@@ -61,7 +61,7 @@ test "the rope is gripped when the player leaves for another tab with the key do
   expect not is_rope_running(tab)
 }
 
-test "a perfect descent is scored and reported, and leads on to the next patient" {
+test "a perfect descent is scored, reported and saved, and leads on to the next patient" {
   tab = open_game()
   descend(tab)
   play(tab, perfect_presses[..3])
@@ -71,11 +71,15 @@ test "a perfect descent is scored and reported, and leads on to the next patient
   play(tab, perfect_presses[3..])
   wait(2s)
   expect tab.has_text(css("h1"), "Spotless!")
-  expect tab.texts(css(".report dd")) == ["5 of 5", "0", "1,500"]
+  expect tab.texts(css(".report dd")) == ["5 of 5", "0", "1,500", "1,500"]
+  expect tab.is_visible("New best!")
   expect tab.count(css(".report .earned")) == 3
 
   descend(tab, label: "Next patient")
   expect readings(tab) == ["24.5 m", "0 of 8", "", "0"]
+
+  tab.reload()
+  expect tab.texts(css(".best")) == ["1,500", "", "", "", ""] and tab.count(css(".earned")) == 3
 }
 
 test "holding on to the end uses up the rope, and letting go then doesn't dismiss the report" {
@@ -90,4 +94,23 @@ test "holding on to the end uses up the rope, and letting go then doesn't dismis
 
   descend(tab, label: "Go again")
   expect readings(tab) == ["20.5 m", "0 of 5", "", "0"] and not is_rope_running(tab)
+}
+
+test "a worse descent leaves the best score and stars as they were" {
+  tab = open_game()
+  tab.store(:local, "molar.records", `{"by_patient":{"bramble":{"score":900,"stars":2}}}`)
+  descend(tab)
+  play(tab, [(0, 220)])
+  expect tab.texts(css(".report dd"))[3] == "900" and tab.is_visible("Best")
+  tab.click("Waiting room")
+  expect tab.texts(css(".best"))[0] == "900" and tab.count(css(".earned")) == 2
+}
+
+test "a descent can be finished when the saved records are damaged and there's no room for more" {
+  tab = open_game()
+  tab.store(:local, "molar.records", `{"by_patient":{"bramble":{"stars":7}}}`)
+  tab.set_storage_full(true)
+  descend(tab)
+  play(tab, perfect_presses)
+  expect tab.texts(css(".report dd"))[..3] == ["5 of 5", "0", "1,500"]
 }

@@ -1,8 +1,10 @@
 // The state of the game, and how it moves on with each frame.
+import storage
 import ./button
 import ./rules/dentist { ticks_per_second }
 import ./rules/descent { Descent, anchor }
 import ./rules/patients { Patient }
+import ./rules/records { Best, Records }
 
 const zoom_seconds = 1.5
 
@@ -24,6 +26,11 @@ pub var closeness = 0.0
 // The part of a tick that the frames so far have left over.
 var ticks_due = 0.0
 var seconds_since_ending = 0.0
+
+live saved = storage.slot("molar.records", Records {})
+pub var is_new_best = false
+
+pub fn best_for(patient: Patient) -> Best { @saved.value.best(patient.name) }
 
 pub fn choose(patient: Patient) {
   @phase = :choosing
@@ -63,4 +70,13 @@ fn play(seconds: F64) {
     @ticks_due -= 1.0
     _ = @descent.tick(button.is_held)
   }
+
+  // This is saved at once, in case the player leaves before the report.
+  if @descent.ending is not none { save_result() }
+}
+
+fn save_result() {
+  (name, score, stars) = (@patient.name, @descent.scorecard.score, @descent.scorecard.stars())
+  @is_new_best = score > best_for(@patient).score
+  @saved.change(it => it.enter(name, score, stars))
 }

@@ -1,6 +1,7 @@
 // The first screen, on which a patient is chosen.
 import ../game
 import ../rules/patients { Patient }
+import ./stars { StarRow }
 
 pub view Menu() {
   <section class="clipboard">
@@ -19,7 +20,13 @@ pub view Menu() {
 }
 
 view PatientRow(patient: Patient) {
+  live best = game.best_for(patient)
+
   <button class="plain" aria-pressed={patient == game.patient} on.click={game.choose(patient)}>
     <span><b>{patient.title}</b><small>{patient.complaint}</small></span>
+    <span class="best">
+      <StarRow count={@best.stars}/>
+      if @best.score > 0 { <small>{@best.score.with_commas()}</small> }
+    </span>
   </button>
 }

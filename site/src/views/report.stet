@@ -31,6 +31,12 @@ pub view Report() {
       <div><dt>"Cleaned"</dt><dd>"{@card.cleanings.size} of {@card.cavity_count}"</dd></div>
       <div><dt>"Flinches"</dt><dd>{@card.flinches}</dd></div>
       <div><dt>"Score"</dt><dd>{@card.score.with_commas()}</dd></div>
+      <div class.record={game.is_new_best}>
+        <dt>
+          if game.is_new_best { "New best!" } else { "Best" }
+        </dt>
+        <dd>{game.best_for(game.patient).score.with_commas()}</dd>
+      </div>
     </dl>
     <footer>
       <button class="go" autofocus on.click={game.start(game.patient)}>"Go again"</button>
