@@ -1,6 +1,7 @@
 // The state of the game, and how it moves on with each frame.
 import storage
 import ./button
+import ./paint/bursts { Burst, burst_seconds }
 import ./rules/dentist { ticks_per_second }
 import ./rules/descent { Descent, anchor }
 import ./rules/patients { Patient }
@@ -23,6 +24,9 @@ pub var focus = anchor
 // This is 0 when the camera shows the giant's whole head, and 1 when it's in the groove.
 pub var closeness = 0.0
 
+// What has happened lately, and is still being shown.
+pub var recent: List<Burst> = []
+
 // The part of a tick that the frames so far have left over.
 var ticks_due = 0.0
 var seconds_since_ending = 0.0
@@ -36,6 +40,7 @@ pub fn choose(patient: Patient) {
   @phase = :choosing
   @patient = patient
   @descent = Descent(patient.plan())
+  @recent = []
   @ticks_due = 0.0
   @seconds_since_ending = 0.0
 }
@@ -45,7 +50,11 @@ pub fn start(patient: Patient) {
   @phase = :descending
 }
 
+pub fn wants_less_motion() -> Bool { Window.matches_media("(prefers-reduced-motion: reduce)") }
+
 pub fn advance(seconds: F64) {
+  for edit burst in @recent { burst.age += seconds }
+  @recent.retain(burst => burst.age < burst_seconds)
   if @phase == :descending and @closeness == 1.0 {
     if @descent.ending is none { play(seconds) } else { linger(seconds) }
   }
@@ -60,7 +69,8 @@ fn linger(seconds: F64) {
 
 fn move_camera(seconds: F64) {
   direction = if @phase == :descending { 1.0 } else { -1.0 }
-  @closeness = (@closeness + direction * seconds / zoom_seconds).clamp(0.0, 1.0)
+  step = if wants_less_motion() { 1.0 } else { seconds / zoom_seconds }
+  @closeness = (@closeness + direction * step).clamp(0.0, 1.0)
   @focus = @focus.mix(@descent.dentist.position(), 1.0 - (-4.0 * seconds).exp())
 }
 
@@ -68,7 +78,7 @@ fn play(seconds: F64) {
   @ticks_due += seconds * F64(ticks_per_second)
   while @ticks_due >= 1.0 {
     @ticks_due -= 1.0
-    _ = @descent.tick(button.is_held)
+    for event in @descent.tick(button.is_held) { @recent.push(Burst { event }) }
   }
 
   // This is saved at once, in case the player leaves before the report.

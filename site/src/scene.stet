@@ -2,6 +2,7 @@
 import browser
 import ./camera
 import ./game
+import ./paint/bursts
 import ./paint/climber
 import ./paint/costumes { costume_of }
 import ./paint/enamel
@@ -13,26 +14,42 @@ import ./paint/shapes { Pen }
 import ./rules/geometry { Vector }
 
 pub fn paint(pen: Pen, screen: Vector, seconds: F64) {
-  close = camera.close_shot(screen, game.focus)
-  shot = camera.between(camera.wide_shot(screen), close, game.closeness)
-  pen.translate(screen.x / 2.0, screen.y / 2.0)
-  pen.scale(shot.zoom, shot.zoom)
-  pen.translate(-shot.center.x, -shot.center.y)
-
+  pen.save()
+  aim(pen, screen)
   if game.closeness < 1.0 {
     giant.paint_face(pen, costume_of(game.patient), mood(), seconds)
   }
 
   giant.paint_mouth(pen, seconds)
   outline = enamel.outline_path(game.descent.molar.tooth)
+  paint_descent(pen, outline, seconds)
+  pen.restore()
+}
+
+// Sets the pen to draw in the world's centimeters.
+fn aim(pen: Pen, screen: Vector) {
+  if not game.wants_less_motion() {
+    for burst in game.recent { pen.translate(burst.jolt().x, burst.jolt().y) }
+  }
+
+  close = camera.close_shot(screen, game.focus)
+  shot = camera.between(camera.wide_shot(screen), close, game.closeness)
+  pen.translate(screen.x / 2.0, screen.y / 2.0)
+  pen.scale(shot.zoom, shot.zoom)
+  pen.translate(-shot.center.x, -shot.center.y)
+}
+
+fn paint_descent(pen: Pen, outline: Path2D, seconds: F64) {
+  descent = game.descent
   enamel.paint_groove(pen, outline)
   enamel.paint_solid(pen, outline)
   giant.paint_gum(pen)
-  spots.paint(pen, game.descent, outline, seconds)
-  paint_forecast(pen, seconds)
-  climber.paint_rope(pen, game.descent.dentist.rope)
+  spots.paint(pen, descent, outline, seconds)
+  if game.phase == :descending { paint_forecast(pen, seconds) }
+  climber.paint_rope(pen, descent.dentist.rope)
   climber.paint_toothpick(pen)
-  climber.paint_dentist(pen, game.descent.dentist, seconds)
+  for burst in game.recent { bursts.paint(pen, burst, descent.molar) }
+  climber.paint_dentist(pen, descent.dentist, descent.molar.cavities, seconds)
 }
 
 // The forecast matters most while the rope is running, so it's fainter the rest of the time.

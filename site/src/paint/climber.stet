@@ -2,9 +2,12 @@
 import browser
 import vectors { vec2 }
 import ../rules/dentist { Dentist }
-import ../rules/descent { anchor }
+import ../rules/descent { anchor, brush_reach }
+import ../rules/tooth { Surface }
 import ../rules/rope { Rope }
-import ./shapes { Pen, disc, fill, glow, ink, oval, path_through, placed, stroke, stroke_path }
+import ./shapes {
+  Pen, disc, fill, glow, heading, ink, oval, path_through, placed, stroke, stroke_path,
+}
 
 const rope_color = "#ffb627"
 const scrubs = "#19b8a6"
@@ -29,18 +32,27 @@ pub fn paint_rope(pen: Pen, rope: Rope) {
   stroke_path(pen, path, 3.0, rope_color)
 }
 
-pub fn paint_dentist(pen: Pen, dentist: Dentist, seconds: F64) {
+pub fn paint_dentist(pen: Pen, dentist: Dentist, cavities: [Surface], seconds: F64) {
   glow(pen, dentist.position(), 150.0, "255 244 200", 0.34)
 
   // The body hangs in line with the rope, but never quite upside down.
   lean = -dentist.outward().x * 0.9
+  facing = if dentist.velocity.x < -4.0 { -1.0 } else { 1.0 }
+
+  // The brush scrubs at any cavity that's close, and is otherwise carried like a lance.
+  offsets = cavities.map(cavity => (cavity.at - dentist.position()).rotate(heading(-lean)))
+  brush_angle = match offsets.first_where(offset => offset.length() < brush_reach * 1.5) {
+    some(offset) => offset.y.atan2(offset.x * facing) + (seconds * 40.0).sin() * 0.2
+    none => (seconds * 3.0).sin() * 0.12 - 0.35
+  }
+
   placed(pen, dentist.position(), lean, 1.0, () => {
-    if dentist.velocity.x < -4.0 { pen.scale(-1, 1) }
+    pen.scale(facing, 1)
     kick = if dentist.hold == :running { (seconds * 24.0).sin() * 4.0 } else { 0.0 }
     paint_legs(pen, min(dentist.velocity.x.abs() / 40.0, 9.0), kick)
     paint_coat(pen)
     paint_head(pen)
-    placed(pen, vec2(7.0, 4.0), (seconds * 3.0).sin() * 0.12 - 0.35, 1.0, () => paint_brush(pen))
+    placed(pen, vec2(7.0, 4.0), brush_angle, 1.0, () => paint_brush(pen))
   })
 }
 
