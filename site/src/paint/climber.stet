@@ -5,6 +5,7 @@ import ../rules/dentist { Dentist }
 import ../rules/descent { anchor, brush_reach }
 import ../rules/tooth { Surface }
 import ../rules/rope { Rope }
+import ../rules/sag { sagging_sections }
 import ./shapes {
   Pen, disc, fill, glow, heading, ink, oval, path_through, placed, stroke, stroke_path,
 }
@@ -26,7 +27,7 @@ pub fn paint_toothpick(pen: Pen) {
 }
 
 pub fn paint_rope(pen: Pen, rope: Rope) {
-  bends = rope.sections().map(section => section.to.position())
+  bends = sagging_sections(rope).map(section => section.to.position())
   path = path_through([rope.route.anchor.position()] + bends)
   stroke_path(pen, path, 5.0, ink)
   stroke_path(pen, path, 3.0, rope_color)
