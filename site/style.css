@@ -178,6 +178,8 @@ dt { color: var(--faded-ink); font-size: 0.72rem; font-weight: 700; letter-spaci
     width: auto;
     padding: 0.45rem 0.8rem 0.6rem;
   }
+
+  .prompt { width: max-content; max-width: 50%; padding-inline: 0.9rem; text-align: center; white-space: normal }
 }
 
 @media (prefers-reduced-motion: reduce) {

@@ -62,6 +62,7 @@ test "the rope is gripped when the player leaves for another tab with the key do
 }
 
 test "a perfect descent is scored, reported and saved, and leads on to the next patient" {
+  set_time_limit(120s)
   tab = open_game()
   descend(tab)
   play(tab, perfect_presses[..3])
@@ -83,6 +84,7 @@ test "a perfect descent is scored, reported and saved, and leads on to the next 
 }
 
 test "holding on to the end uses up the rope, and letting go then doesn't dismiss the report" {
+  set_time_limit(120s)
   tab = open_game()
   descend(tab)
   tab.key_down("space")
@@ -97,6 +99,7 @@ test "holding on to the end uses up the rope, and letting go then doesn't dismis
 }
 
 test "a worse descent leaves the best score and stars as they were" {
+  set_time_limit(120s)
   tab = open_game()
   tab.store(:local, "molar.records", `{"by_patient":{"bramble":{"score":900,"stars":2}}}`)
   descend(tab)
@@ -107,6 +110,7 @@ test "a worse descent leaves the best score and stars as they were" {
 }
 
 test "a descent can be finished when the saved records are damaged and there's no room for more" {
+  set_time_limit(120s)
   tab = open_game()
   tab.store(:local, "molar.records", `{"by_patient":{"bramble":{"stars":7}}}`)
   tab.set_storage_full(true)

@@ -1,5 +1,6 @@
 // Puts the pictures together into one frame.
 import browser
+import vectors { vec2 }
 import ./camera
 import ./game
 import ./paint/bursts
@@ -7,10 +8,11 @@ import ./paint/climber
 import ./paint/costumes { costume_of }
 import ./paint/enamel
 import ./paint/giant
+import ./paint/insets
 import ./paint/trail
 import ./rules/forecast { Forecast }
 import ./paint/spots
-import ./paint/shapes { Pen }
+import ./paint/shapes { Pen, placed }
 import ./rules/geometry { Vector }
 
 pub fn paint(pen: Pen, screen: Vector, seconds: F64) {
@@ -24,6 +26,7 @@ pub fn paint(pen: Pen, screen: Vector, seconds: F64) {
   outline = enamel.outline_path(game.descent.molar.tooth)
   paint_descent(pen, outline, seconds)
   pen.restore()
+  paint_insets(pen, screen, outline, seconds)
 }
 
 // Sets the pen to draw in the world's centimeters.
@@ -56,6 +59,21 @@ fn paint_descent(pen: Pen, outline: Path2D, seconds: F64) {
 fn paint_forecast(pen: Pen, seconds: F64) {
   opacity = if game.descent.dentist.hold == :running { 1.0 } else { 0.35 }
   trail.paint(pen, Forecast.of(game.descent), game.descent.molar, opacity, seconds)
+}
+
+// The insets slide up into the corners as the camera arrives.
+fn paint_insets(pen: Pen, screen: Vector, outline: Path2D, seconds: F64) {
+  if game.closeness < 0.8 { return }
+  scale = (min(screen.x, screen.y) / 520.0).clamp(0.6, 1.9)
+  inset = 50.0 * scale + 12.0
+  base = screen.y - 12.0 + (1.0 - game.closeness) * 800.0 * scale
+  placed(pen, vec2(inset, base), 0.0, scale, () => {
+    insets.paint_portrait(pen, costume_of(game.patient), mood(), seconds)
+  })
+
+  placed(pen, vec2(screen.x - inset, base), 0.0, scale, () => {
+    insets.paint_x_ray(pen, game.descent, outline)
+  })
 }
 
 fn mood() -> giant.Mood {
