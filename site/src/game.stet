@@ -1,9 +1,11 @@
 // The state of the game, and how it moves on with each frame.
 import storage
+import ./sound
 import ./button
 import ./paint/bursts { Burst, burst_seconds }
 import ./rules/dentist { ticks_per_second }
 import ./rules/descent { Descent, anchor }
+import ./rules/geometry { grains_per_centimeter }
 import ./rules/patients { Patient }
 import ./rules/records { Best, Records }
 
@@ -46,6 +48,7 @@ pub fn choose(patient: Patient) {
 }
 
 pub fn start(patient: Patient) {
+  sound.wake()
   choose(patient)
   @phase = :descending
 }
@@ -78,11 +81,30 @@ fn play(seconds: F64) {
   @ticks_due += seconds * F64(ticks_per_second)
   while @ticks_due >= 1.0 {
     @ticks_due -= 1.0
-    for event in @descent.tick(button.is_held) { @recent.push(Burst { event }) }
+    tick()
   }
 
-  // This is saved at once, in case the player leaves before the report.
-  if @descent.ending is not none { save_result() }
+  // The result is saved at once, in case the player leaves before the report.
+  if @descent.ending is some(ending) {
+    sound.conclude(ending)
+    save_result()
+  }
+}
+
+fn tick() {
+  (hold, notch) = (@descent.dentist.hold, ratchet_notch())
+  for event in @descent.tick(button.is_held) {
+    @recent.push(Burst { event })
+    sound.announce(event)
+  }
+
+  if ratchet_notch() != notch { sound.ratchet() }
+  if hold != :gripped and @descent.dentist.hold == :gripped { sound.twang() }
+}
+
+// The rope clicks once for each quarter of a meter that runs out.
+fn ratchet_notch() -> Int {
+  @descent.dentist.rope.paid_out / (25 * grains_per_centimeter)
 }
 
 fn save_result() {
