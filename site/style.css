@@ -159,6 +159,27 @@ dt { color: var(--faded-ink); font-size: 0.72rem; font-weight: 700; letter-spaci
 
 .prompt.held { background: var(--rope); color: var(--ink) }
 
+/* The toolbar, and the help that it opens. */
+
+.toolbar { position: absolute; top: 1rem; right: 1rem; display: flex; gap: 0.4rem }
+
+.toolbar button {
+  width: 2.6rem;
+  height: 2.6rem;
+  border: 2px solid #5d4566;
+  border-radius: 50%;
+  background: var(--ink);
+  color: var(--paper);
+}
+
+.toolbar button:hover { background: #5d4566 }
+
+.help { border: 3px solid var(--ink); border-radius: 22px; background: var(--paper); color: var(--ink) }
+.help h2 { font-size: 1.5rem; font-weight: 900 }
+.help ul { display: grid; gap: 0.6rem; padding: 0; list-style: none }
+.help dl { margin-block: 1rem }
+.help button { width: 100% }
+
 @media (orientation: portrait), (max-height: 560px) {
   .clipboard { gap: 0.5rem; padding: 1rem 1rem 0 }
   .clipboard p { font-size: 0.88rem }
@@ -179,6 +200,8 @@ dt { color: var(--faded-ink); font-size: 0.72rem; font-weight: 700; letter-spaci
     padding: 0.45rem 0.8rem 0.6rem;
   }
 
+  .toolbar { top: 0.5rem; right: 0.5rem; flex-direction: column }
+  .gauges ~ .toolbar { top: 5.4rem; flex-direction: row }
   .prompt { width: max-content; max-width: 50%; padding-inline: 0.9rem; text-align: center; white-space: normal }
 }
 

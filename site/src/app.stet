@@ -1,5 +1,8 @@
 // A game in which a tiny dentist swings down a giant's tooth on a rope.
 import ./button
+import ./commands
+import ./views/help { Help }
+import ./views/toolbar { Toolbar }
 import ./game
 import ./stage { Stage }
 import ./views/gauges { Gauges }
@@ -14,19 +17,21 @@ view Page() {
       :descending => <Gauges/>
       :reviewing => <Report/>
     }
+    <Toolbar/>
+    if game.is_paused { <Help/> }
   </main>
 }
 
 fn press_key(event: KeyEvent) {
-  if not button.is_its_key(event) { return }
+  if not button.is_its_key(event) { return commands.press_key(event) }
 
   // Someone who's still holding or tapping as a descent ends doesn't mean to dismiss the report.
-  if game.phase == :descending or game.closeness > 0.0 or event.repeat { event.prevent_default() }
-  if game.phase == :descending { button.press(:key(event.key)) }
+  if game.is_playing or game.closeness > 0.0 or event.repeat { event.prevent_default() }
+  if game.is_playing { button.press(:key(event.key)) }
 }
 
 fn release_key(event: KeyEvent) {
   if not button.is_its_key(event) { return }
-  if game.phase == :descending { event.prevent_default() }
+  if game.is_playing { event.prevent_default() }
   button.release(:key(event.key))
 }

@@ -17,6 +17,9 @@ const linger_seconds = 1.2
 pub type Phase = choosing | descending | reviewing
 
 pub var phase = Phase.choosing
+pub var is_paused = false
+pub live is_playing = @phase == :descending and not @is_paused
+
 pub var patient = Patient.bramble
 pub var descent = Descent(Patient.bramble.plan())
 
@@ -53,9 +56,13 @@ pub fn start(patient: Patient) {
   @phase = :descending
 }
 
+pub fn pause() { @is_paused = true }
+pub fn resume() { @is_paused = false }
+
 pub fn wants_less_motion() -> Bool { Window.matches_media("(prefers-reduced-motion: reduce)") }
 
 pub fn advance(seconds: F64) {
+  if @is_paused { return }
   for edit burst in @recent { burst.age += seconds }
   @recent.retain(burst => burst.age < burst_seconds)
   if @phase == :descending and @closeness == 1.0 {

@@ -1,0 +1,36 @@
+// How to play. The game is paused while this is open.
+import widgets/dialog { Dialog }
+import widgets/shortcuts
+import ../commands
+import ../game
+import ../rules/descent { flinch_limit }
+import ../rules/scorecard { cavity_points, longest_streak, streak_seconds }
+
+pub view Help() {
+  <Dialog class="help" aria-label="How to play" on.close={game.resume()}>
+    <h2>"How to play"</h2>
+    <ul>
+      <li>
+        <b>"Hold"</b>" the mouse, a finger, Space or ↓ to let the rope run. It never winds back in."
+      </li>
+      <li>
+        <b>"Let go"</b>" in midair to swing. The faster you fall, the harder you whip around."
+      </li>
+      <li>
+        <b>"The dots"</b>" show where letting go would take you. They turn green if you’d reach a "
+        "cavity, and red if you’d hit a tender spot."
+      </li>
+      <li>
+        <b>"A cavity"</b>" is worth {cavity_points}. Clean each within {streak_seconds} seconds of "
+        "the last to multiply that by up to {longest_streak}."
+      </li>
+      <li>
+        <b>"A tender spot"</b>
+        " makes the giant flinch, which shakes rope loose and ends your streak. "
+        "After {flinch_limit} flinches, you’re spat out."
+      </li>
+    </ul>
+    <shortcuts.Sheet commands={commands.all}/>
+    <button class="primary" on.click={game.resume()}>"Got it"</button>
+  </Dialog>
+}
