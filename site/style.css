@@ -36,8 +36,8 @@ main {
 }
 
 dl, dd { margin: 0 }
-dd { font-size: 1.35rem; font-weight: 800; font-variant-numeric: tabular-nums; white-space: nowrap }
-dt { color: var(--faded-ink); font-size: 0.72rem; font-weight: 700; letter-spacing: 0.04em }
+:is(.gauges, .report) dd { font-size: 1.35rem; font-weight: 800; font-variant-numeric: tabular-nums; white-space: nowrap }
+:is(.gauges, .report) dt { color: var(--faded-ink); font-size: 0.72rem; font-weight: 700; letter-spacing: 0.04em }
 
 /* The menu and the report. `wide_shot` in camera.stet leaves this part of the screen for them. */
 
@@ -172,10 +172,11 @@ dt { color: var(--faded-ink); font-size: 0.72rem; font-weight: 700; letter-spaci
   color: var(--paper);
 }
 
+.toolbar svg { width: 1.25rem; height: 1.25rem }
 .toolbar button:hover { background: #5d4566 }
 
 .help { border: 3px solid var(--ink); border-radius: 22px; background: var(--paper); color: var(--ink) }
-.help h2 { font-size: 1.5rem; font-weight: 900 }
+.help h2 { font-size: 1.5rem; font-weight: 900; outline: none }
 .help ul { display: grid; gap: 0.6rem; padding: 0; list-style: none }
 .help dl { margin-block: 1rem }
 .help button { width: 100% }
@@ -203,6 +204,10 @@ dt { color: var(--faded-ink); font-size: 0.72rem; font-weight: 700; letter-spaci
   .toolbar { top: 0.5rem; right: 0.5rem; flex-direction: column }
   .gauges ~ .toolbar { top: 5.4rem; flex-direction: row }
   .prompt { width: max-content; max-width: 50%; padding-inline: 0.9rem; text-align: center; white-space: normal }
+}
+
+@media (max-height: 460px) {
+  .clipboard:not(.report) p { display: none }
 }
 
 @media (prefers-reduced-motion: reduce) {

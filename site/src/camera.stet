@@ -7,7 +7,7 @@ import ./rules/molar { groove_half_width, gum_depth }
 pub data Shot { center: Vector, zoom: F64 }
 
 // However the screen is shaped, it shows at least this much of the groove.
-const least_view = vec2(620.0, 820.0)
+const least_view = vec2(740.0, 820.0)
 
 const head_center = vec2(0.0, -6000.0)
 const head_size = vec2(39_000.0, 46_000.0)

@@ -3,7 +3,7 @@ import browser
 import vectors { vec2 }
 import ../rules/descent { Event }
 import ../rules/geometry { Vector }
-import ../rules/molar { Molar }
+import ../rules/molar { Molar, groove_half_width }
 import ../rules/tooth { Surface }
 import ./shapes { Pen, disc, heading, ink, placed, sparkle }
 import ./spots { paint_germ }
@@ -61,7 +61,9 @@ fn paint_foam(pen: Pen, cavity: Surface, progress: F64) {
 }
 
 fn paint_word(pen: Pen, word: Str, from: Surface, progress: F64, color: Str) {
-  at = from.at + from.outward * 70.0 - vec2(0.0, progress * 40.0)
+  // The word goes on the enamel's side, where the dentist won't cover it, but stays on the screen.
+  behind = from.at - from.outward * 75.0
+  at = vec2(behind.x.clamp(-groove_half_width, groove_half_width), behind.y - progress * 40.0)
   placed(pen, at, -0.08, min(0.4 + progress * 8.0, 1.0), () => {
     pen.font = "900 40px ui-rounded, system-ui, sans-serif"
     pen.text_align = :center

@@ -117,7 +117,7 @@ const frost = Costume {
 const cinder = Costume {
   sky: "#451a33",
   coat: "#5b2a86",
-  skin: "#a8604a",
+  skin: "#dfa8e3",
   brows: "#ffb13b",
   behind: [
     piece(

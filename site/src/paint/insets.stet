@@ -12,8 +12,8 @@ const film = "M-40 0 q-10 0-10-10 v-122 q0-10 10-10 h80 q10 0 10 10 v122 q0 10-1
 
 // The crown's inside and the two roots, in centimeters.
 const dentin = """
-  M-700 60 Q0 420 700 60 L1260 2400 Q1330 3500 800 4050 Q560 4100 500 3600 Q400 2950 0 2950
-  Q-400 2950-500 3600 Q-560 4100-800 4050 Q-1330 3500-1260 2400Z
+  M-700 60 Q0 420 700 60 L1270 2200 Q1240 3500 800 4050 Q560 4100 500 3600 Q400 2950 0 2950
+  Q-400 2950-500 3600 Q-560 4100-800 4050 Q-1240 3500-1270 2200Z
   """
 
 pub fn paint_portrait(pen: Pen, costume: Costume, mood: Mood, seconds: F64) {

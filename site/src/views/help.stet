@@ -8,7 +8,7 @@ import ../rules/scorecard { cavity_points, longest_streak, streak_seconds }
 
 pub view Help() {
   <Dialog class="help" aria-label="How to play" on.close={game.resume()}>
-    <h2>"How to play"</h2>
+    <h2 tabindex="-1" autofocus>"How to play"</h2>
     <ul>
       <li>
         <b>"Hold"</b>" the mouse, a finger, Space or ↓ to let the rope run. It never winds back in."
