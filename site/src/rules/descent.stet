@@ -22,7 +22,10 @@ const numb_ticks = ticks_per_second * 2
 
 const last_swing_ticks = ticks_per_second * 4
 
-pub type Ending = spotless | spat_out | out_of_rope | landed
+// A wild enough swing can clear a cusp, and there's no way back into the groove from beyond it.
+const beyond_the_cusps = 850.0
+
+pub type Ending = spotless | spat_out | out_of_rope | landed | overboard
 pub type Event = cleaned(Cleaning) | flinched(Surface)
 
 pub type Descent {
@@ -102,6 +105,7 @@ fn Descent.ending_now(self) -> Ending? {
   if @scorecard.is_spotless() { return :spotless }
   if @scorecard.flinches >= flinch_limit { return :spat_out }
   if @dentist.position().y + body_radius >= gum_depth { return :landed }
+  if @dentist.position().x.abs() > beyond_the_cusps { return :overboard }
   if @ticks_without_rope >= last_swing_ticks { return :out_of_rope }
   none
 }

@@ -69,3 +69,10 @@ test "reaching the gum ends the descent" {
   _ = descent.play(10, is_holding: true)
   expect descent.ending == :landed and descent.dentist.position().y < gum_depth
 }
+
+test "a dentist who's flung over a cusp isn't left stranded there" {
+  var descent = Descent(Plan { rope_meters: 40, cavities: [far_cavity] })
+  descent.dentist.throw(vec2(800.0, -750.0))
+  _ = descent.play(10, is_holding: true)
+  expect descent.ending == :overboard
+}

@@ -9,6 +9,7 @@ table headline(ending: Ending) -> Str {
   :spat_out    => "Spat out!"
   :out_of_rope => "End of your rope"
   :landed      => "Down to the gum"
+  :overboard   => "Over the top!"
 }
 
 table advice(stars: Stars) -> Str {
@@ -21,7 +22,7 @@ table advice(stars: Stars) -> Str {
 pub view Report() {
   live card = game.descent.scorecard
 
-  <section class="clipboard report">
+  <section class="clipboard report" class.arriving={game.closeness > 0.5}>
     if game.descent.ending is some(ending) {
       <h1><small>"{game.patient.title} "</small>{headline(ending)}</h1>
     }
