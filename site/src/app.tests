@@ -118,3 +118,19 @@ test "a descent can be finished when the saved records are damaged and there's n
   play(tab, perfect_presses)
   expect tab.texts(css(".report dd"))[..3] == ["5 of 5", "0", "1,500"]
 }
+
+test "each flinch is counted and ends the streak, and the third gets the dentist spat out" {
+  set_time_limit(120s)
+  tab = open_game()
+  tab.click(css(".patients b", text: "Granny Granite"))
+  descend(tab)
+  play(tab, [(7, 18), (12, 18)])
+  expect tab.count(css(".flinches .spent")) == 1 and tab.count(css(".streak")) == 0
+  play(tab, [(10, 8), (22, 6), (19, 16), (5, 18)])
+  wait(2s)
+  expect tab.has_text(css("h1"), "Spat out!")
+
+  // There were two streaks of two cavities.
+  expect tab.texts(css(".report dd")) == ["4 of 7", "3", "600", "600"]
+  expect tab.count(css(".report .earned")) == 1
+}

@@ -45,6 +45,7 @@ fn aim(pen: Pen, screen: Vector) {
 fn paint_descent(pen: Pen, outline: Path2D, seconds: F64) {
   descent = game.descent
   enamel.paint_groove(pen, outline)
+  climber.paint_lamplight(pen, descent.dentist)
   enamel.paint_solid(pen, outline)
   giant.paint_gum(pen)
   spots.paint(pen, descent, outline, seconds)

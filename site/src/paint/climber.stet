@@ -33,9 +33,11 @@ pub fn paint_rope(pen: Pen, rope: Rope) {
   stroke_path(pen, path, 3.0, rope_color)
 }
 
-pub fn paint_dentist(pen: Pen, dentist: Dentist, cavities: [Surface], seconds: F64) {
-  glow(pen, dentist.position(), 150.0, "255 244 200", 0.34)
+pub fn paint_lamplight(pen: Pen, dentist: Dentist) {
+  glow(pen, dentist.position(), 190.0, "255 244 200", 0.42)
+}
 
+pub fn paint_dentist(pen: Pen, dentist: Dentist, cavities: [Surface], seconds: F64) {
   // The body hangs in line with the rope, but never quite upside down.
   lean = -dentist.outward().x * 0.9
   facing = if dentist.velocity.x < -4.0 { -1.0 } else { 1.0 }

@@ -1,0 +1,56 @@
+import test_tabs { BrowserTab, TestColor, wait }
+import ./player { canvas, descend, open_game, perfect_presses, play }
+
+with test_tabs
+
+const germ_green = TestColor { r: 154, g: 214, b: 48, a: 255 }
+const filling_mint = TestColor { r: 127, g: 240, b: 216, a: 255 }
+const forecast_green = TestColor { r: 93, g: 255, b: 217, a: 255 }
+const rope_yellow = TestColor { r: 255, g: 182, b: 39, a: 255 }
+const x_ray_green = TestColor { r: 196, g: 240, b: 80, a: 255 }
+
+// In this window a pixel is a centimeter, and the groove's middle is 600 from the left.
+fn open_life_size() -> BrowserTab {
+  tab = open_game()
+  descend(tab)
+  tab.resize(1200, 820)
+  tab
+}
+
+// The camera moves up and down, so this looks along a column.
+fn column_has(tab: BrowserTab, x: F64, color: TestColor) -> Bool {
+  for y in 200..640 {
+    if tab.color_at(canvas, 600.0 + x, F64(y)) == color { return true }
+  }
+
+  false
+}
+
+test "a germ gives way to a filling where it's cleaned, and goes from the X-ray" {
+  set_time_limit(120s)
+  tab = open_life_size()
+  wait(2400ms)
+
+  // Old Bramble's first two cavities are at (-134, 378) and (-108, 537).
+  expect column_has(tab, -128.0, germ_green) and not column_has(tab, -144.0, filling_mint)
+  expect tab.color_at(canvas, 1103.0, 623.0) == x_ray_green
+  play(tab, [(0, 20)])
+  expect column_has(tab, -144.0, filling_mint) and not column_has(tab, -100.0, filling_mint)
+  expect tab.color_at(canvas, 1103.0, 623.0) != x_ray_green
+  expect tab.color_at(canvas, 1104.0, 630.0) == x_ray_green
+}
+
+test "the forecast rings the cavity ahead, and the rope is painted around the ledge's tip" {
+  set_time_limit(120s)
+  tab = open_life_size()
+  play(tab, perfect_presses[..1])
+  wait(1300ms)
+  tab.key_down("space")
+  wait(700ms)
+  expect column_has(tab, -108.0 - 44.0, forecast_green)
+  tab.key_up("space")
+  wait(500ms)
+
+  // The anchor is at 0 and the dentist is now well to its left, but the tip is at 40.
+  expect column_has(tab, 35.0, rope_yellow) and not column_has(tab, 50.0, rope_yellow)
+}
