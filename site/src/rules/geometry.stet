@@ -79,6 +79,7 @@ pub proof fn apart_segments_never_meet(a: Segment, b: Segment, i: Int, j: Int, w
   require are_apart(a, b) and whole > 0 and 0 <= i <= whole and 0 <= j <= whole
   claim not meet_at(a, b, i, j, whole)
 
+  // Each point stays within its own segment's box, which settles it if the boxes are apart.
   lies_between(a.from.x, a.to.x, i, whole)
   lies_between(a.from.y, a.to.y, i, whole)
   lies_between(b.from.x, b.to.x, j, whole)
@@ -101,5 +102,4 @@ proof fn stays_off_the_line(a: Segment, b: Segment, i: Int, j: Int, whole: Int) 
   gap_y = along(a.from.y, a.to.y, i, whole) - along(b.from.y, b.to.y, j, whole)
   prove along(b.side_of(a.from), b.side_of(a.to), i, whole)
     == (b.to.x - b.from.x) * gap_y - (b.to.y - b.from.y) * gap_x
-  lies_between(b.side_of(a.from), b.side_of(a.to), i, whole)
 }
