@@ -182,7 +182,7 @@ dl, dd { margin: 0 }
 .help h2 { font-size: 1.5rem; font-weight: 900; outline: none }
 .help ul { display: grid; gap: 0.6rem; padding: 0; list-style: none }
 .help dl { margin-block: 1rem }
-.help button { width: 100% }
+.help button { position: sticky; bottom: 0; width: 100% }
 
 @media (orientation: portrait), (max-height: 560px) {
   .clipboard { gap: 0.5rem; padding: 1rem 1rem 0 }

@@ -61,8 +61,8 @@ fn paint_foam(pen: Pen, cavity: Surface, progress: F64) {
 }
 
 fn paint_word(pen: Pen, word: Str, from: Surface, progress: F64, color: Str) {
-  // The word goes on the enamel's side, where the dentist won't cover it, but stays on the screen.
-  behind = from.at - from.outward * 75.0
+  // The word goes behind and above the spot, where the dentist won't cover it.
+  behind = from.at - from.outward * 50.0 - vec2(0.0, 55.0 * from.outward.x.abs() + 15.0)
   at = vec2(behind.x.clamp(-groove_half_width, groove_half_width), behind.y - progress * 40.0)
   placed(pen, at, -0.08, min(0.4 + progress * 8.0, 1.0), () => {
     pen.font = "900 40px ui-rounded, system-ui, sans-serif"
