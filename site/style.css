@@ -112,9 +112,7 @@ dl, dd { margin: 0 }
 .stars svg, .flinches svg { width: 1em; height: 1em; fill: currentColor; stroke: #bfae9f; stroke-width: 1.5 }
 .stars .earned svg { fill: var(--rope); stroke: var(--ink) }
 
-/* Someone who's still tapping as a descent ends doesn't mean to press the report's buttons. */
-.report.arriving { pointer-events: none }
-
+.report.fresh { pointer-events: none }
 .report { text-align: center }
 .report .stars { justify-content: center; gap: 0.3rem; font-size: 3.6rem }
 .report dl { display: flex; justify-content: space-around; padding: 0.7rem 0; border-block: 2px dashed var(--shade) }

@@ -25,8 +25,8 @@ view Page() {
 fn press_key(event: KeyEvent) {
   if not button.is_its_key(event) { return commands.press_key(event) }
 
-  // Someone who's still holding or tapping as a descent ends doesn't mean to dismiss the report.
-  if game.is_playing or game.closeness > 0.0 or event.repeat { event.prevent_default() }
+  // A press that's meant for the rope mustn't also work whichever button has the focus.
+  if game.is_playing or game.is_report_fresh or event.repeat { event.prevent_default() }
   if game.is_playing { button.press(:key(event.key)) }
 }
 

@@ -18,6 +18,7 @@ test "a descent starts with the chosen patient's rope and cavities" {
 
   // The dentist starts 1.5 m along a rope of 27 m.
   expect readings(tab) == ["25.5 m", "0 of 10", "", "0"]
+  expect tab.attribute(css(".coil span"), "style") == "width: 94%;"
 }
 
 test "the rope runs while a key is held, and stops when it's let go" {
@@ -98,15 +99,21 @@ test "holding on to the end uses up the rope, and letting go then doesn't dismis
   expect readings(tab) == ["20.5 m", "0 of 5", "", "0"] and not is_rope_running(tab)
 }
 
-test "a worse descent leaves the best score and stars as they were" {
+test "a score that's no higher isn't a new best, but its stars still count" {
   set_time_limit(120s)
+  best = each(1500, 1600)
   tab = open_game()
-  tab.store(:local, "molar.records", `{"by_patient":{"bramble":{"score":900,"stars":2}}}`)
+  tab.store(
+    :local,
+    "molar.records",
+    `{"by_patient":{"bramble":{"stars":2,"score":` + "{best}" + `}}}`,
+  )
   descend(tab)
-  play(tab, [(0, 220)])
-  expect tab.texts(css(".report dd"))[3] == "900" and tab.is_visible("Best")
+  play(tab, perfect_presses)
+  expect tab.texts(css(".report dd"))[2..] == ["1,500", best.with_commas()]
+    and tab.is_visible("Best")
   tab.click("Waiting room")
-  expect tab.texts(css(".best"))[0] == "900" and tab.count(css(".earned")) == 2
+  expect tab.texts(css(".best"))[0] == best.with_commas() and tab.count(css(".earned")) == 3
 }
 
 test "a descent can be finished when the saved records are damaged and there's no room for more" {
@@ -133,4 +140,19 @@ test "each flinch is counted and ends the streak, and the third gets the dentist
   // There were two streaks of two cavities.
   expect tab.texts(css(".report dd")) == ["4 of 7", "3", "600", "600"]
   expect tab.count(css(".report .earned")) == 1
+}
+
+test "with reduced motion, each ending still lingers and a stray tap leaves the report up" {
+  set_time_limit(120s)
+  tab = open_game()
+  tab.set_reduced_motion(true)
+  for label in ["Open wide!", "Go again"] {
+    descend(tab, label: label)
+    play(tab, perfect_presses[..6])
+    wait(1s)
+    expect readings(tab)[1] == "5 of 5"
+    play(tab, [(8, 1)])
+    expect tab.has_text(css("h1"), "Spotless!")
+    wait(1s)
+  }
 }

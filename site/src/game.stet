@@ -1,6 +1,5 @@
 // The state of the game, and how it moves on with each frame.
 import storage
-import ./sound
 import ./button
 import ./paint/bursts { Burst, burst_seconds }
 import ./rules/dentist { ticks_per_second }
@@ -8,6 +7,7 @@ import ./rules/descent { Descent, anchor }
 import ./rules/geometry { grains_per_centimeter }
 import ./rules/patients { Patient }
 import ./rules/records { Best, Records }
+import ./sound
 
 const zoom_seconds = 1.5
 
@@ -35,6 +35,9 @@ pub var recent: List<Burst> = []
 // The part of a tick that the frames so far have left over.
 var ticks_due = 0.0
 var seconds_since_ending = 0.0
+
+// Someone who's still tapping as the report appears doesn't mean to press its buttons.
+pub live is_report_fresh = @phase == :reviewing and @seconds_since_ending < linger_seconds + 0.8
 
 live saved = storage.slot("molar.records", Records {})
 pub var is_new_best = false
@@ -65,8 +68,10 @@ pub fn advance(seconds: F64) {
   if @is_paused { return }
   for edit burst in @recent { burst.age += seconds }
   @recent.retain(burst => burst.age < burst_seconds)
-  if @phase == :descending and @closeness == 1.0 {
-    if @descent.ending is none { play(seconds) } else { linger(seconds) }
+  if @descent.ending is not none {
+    linger(seconds)
+  } else if @phase == :descending and @closeness == 1.0 {
+    play(seconds)
   }
 
   move_camera(seconds)

@@ -22,7 +22,7 @@ table advice(stars: Stars) -> Str {
 pub view Report() {
   live card = game.descent.scorecard
 
-  <section class="clipboard report" class.arriving={game.closeness > 0.5}>
+  <section class="clipboard report" class.fresh={game.is_report_fresh}>
     if game.descent.ending is some(ending) {
       <h1><small>"{game.patient.title} "</small>{headline(ending)}</h1>
     }
