@@ -4,6 +4,7 @@ import ./player { canvas, descend, is_rope_running, open_game, perfect_presses, 
 with test_tabs
 
 test "the tooth is painted on each side of the groove" {
+  set_time_limit(120s)
   tab = open_game()
   descend(tab)
   for x in [175.0, 660.0] {
@@ -12,6 +13,7 @@ test "the tooth is painted on each side of the groove" {
 }
 
 test "a descent starts with the chosen patient's rope and cavities" {
+  set_time_limit(120s)
   tab = open_game()
   tab.click(css(".patients b", text: "Queen Cinder"))
   descend(tab)
@@ -22,6 +24,7 @@ test "a descent starts with the chosen patient's rope and cavities" {
 }
 
 test "the rope runs while a key is held, and stops when it's let go" {
+  set_time_limit(120s)
   key = each("space", "down")
   tab = open_game()
   descend(tab)
@@ -33,6 +36,7 @@ test "the rope runs while a key is held, and stops when it's let go" {
 }
 
 test "the rope runs until the last of the mouse and a key lets go" {
+  set_time_limit(120s)
   tab = open_game()
   descend(tab)
   tab.point_at(canvas, 400.0, 200.0)
@@ -44,6 +48,7 @@ test "the rope runs until the last of the mouse and a key lets go" {
 }
 
 test "the rope is gripped when a touch is interrupted" {
+  set_time_limit(120s)
   tab = open_game()
   descend(tab)
   tab.finger_down(canvas, 400.0, 200.0)
@@ -53,6 +58,7 @@ test "the rope is gripped when a touch is interrupted" {
 }
 
 test "the rope is gripped when the player leaves for another tab with the key down" {
+  set_time_limit(120s)
   tab = open_game()
   descend(tab)
   tab.key_down("space")

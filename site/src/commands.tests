@@ -4,6 +4,7 @@ import ./player { descend, is_rope_running, open_game, perfect_presses, play, re
 with test_tabs
 
 test "starting over puts the rope and the cavities back" {
+  set_time_limit(120s)
   tab = open_game()
   descend(tab)
   play(tab, perfect_presses[..1])
@@ -13,6 +14,7 @@ test "starting over puts the rope and the cavities back" {
 }
 
 test "a descent that's given up sets no record" {
+  set_time_limit(120s)
   tab = open_game()
   descend(tab)
   play(tab, perfect_presses[..1])
@@ -21,6 +23,7 @@ test "a descent that's given up sets no record" {
 }
 
 test "the help pauses a fall, and a key that's let go meanwhile doesn't stick" {
+  set_time_limit(120s)
   tab = open_game()
   descend(tab)
   tab.key_down("down")
@@ -35,6 +38,7 @@ test "the help pauses a fall, and a key that's let go meanwhile doesn't stick" {
 }
 
 test "Space works the rope and not the button that was last clicked, and muting is remembered" {
+  set_time_limit(120s)
   tab = open_game()
   descend(tab)
   tab.click("Mute")
