@@ -37,6 +37,9 @@ pub type Descent {
   flinched_at: Size? = none,
   ticks_without_rope: Size = 0,
 }
+  // A scorecard has no cavity twice, and nothing ever comes off this one. So each scores once.
+  claim @scorecard.cavity_count == @molar.cavities.size
+  claim every method { @scorecard.follows(old @scorecard) }
 
 pub fn Descent.new(plan: Plan) -> Descent {
   molar = carve(plan)
@@ -52,6 +55,9 @@ pub fn Descent.new(plan: Plan) -> Descent {
 pub fn Descent.tick(edit self, is_holding: Bool) -> List<Event> {
   claim if old @ending is not none { identical(self, old self) }
 
+  // The page shows points for just the cleanings that this tick added to the scorecard.
+  claim @scorecard.cleanings == old @scorecard.cleanings + cleanings_in(result)
+
   if @ending is not none { return [] }
   @ticks += 1
   @dentist.tick(is_holding or @has_flinched_within(slip_ticks))
@@ -62,6 +68,10 @@ pub fn Descent.tick(edit self, is_holding: Bool) -> List<Event> {
   events
 }
 
+spec fn cleanings_in(events: [Event]) -> [Cleaning] {
+  events.flat_map(event => if event is :cleaned(cleaning) { [cleaning] } else { [] })
+}
+
 pub fn Descent.is_wincing(self) -> Bool { @has_flinched_within(numb_ticks) }
 
 fn Descent.has_flinched_within(self, ticks: Int) -> Bool {
@@ -69,6 +79,8 @@ fn Descent.has_flinched_within(self, ticks: Int) -> Bool {
 }
 
 fn Descent.brush(edit self) -> List<Event> {
+  claim @scorecard.cleanings == old @scorecard.cleanings + cleanings_in(result)
+
   var events = List<Event>()
   for number, cavity in @molar.cavities {
     if not can_reach(@dentist, cavity, brush_reach) { continue }

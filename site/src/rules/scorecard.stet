@@ -29,11 +29,31 @@ pub type Scorecard {
 
 pub fn Scorecard.new(cavity_count: Size) -> Scorecard { Scorecard { cavity_count } }
 
+// Whether this card has all that an earlier one had, just as it was, and perhaps more.
+pub spec fn Scorecard.follows(self, earlier: Scorecard) -> Bool {
+  @cavity_count == earlier.cavity_count
+    and @cleanings.size >= earlier.cleanings.size
+    and @cleanings[..earlier.cleanings.size] == earlier.cleanings
+    and @flinches >= earlier.flinches
+}
+
 pub fn Scorecard.is_clean(self, cavity: Int) -> Bool {
   @cleanings.any(cleaning => cleaning.cavity == cavity)
 }
 
-pub fn Scorecard.is_spotless(self) -> Bool { @cleanings.size == @cavity_count }
+pub fn Scorecard.is_spotless(self) -> Bool {
+  claim result == every cavity in 0..@cavity_count { @is_clean(cavity) }
+
+  // Counting is enough, since no cavity is on the card twice.
+  proof pigeonhole_in_range(@cleanings, cleaning => cleaning.cavity, 0, @cavity_count)
+  prove if every cavity in 0..@cavity_count { @is_clean(cavity) } {
+    @cavity_count <= @cleanings.size
+  } by {
+    pigeonhole(range_list(0, @cavity_count), n => n, @cleanings.map(cleaning => cleaning.cavity))
+  }
+
+  @cleanings.size == @cavity_count
+}
 
 // Returns none if the cavity was already clean.
 pub fn Scorecard.clean(edit self, cavity: Size, tick: Size) -> Cleaning? {
@@ -41,6 +61,7 @@ pub fn Scorecard.clean(edit self, cavity: Size, tick: Size) -> Cleaning? {
   claim @is_clean(cavity) and every earlier in old @cleanings { @is_clean(earlier.cavity) }
   claim (result is none) == old @is_clean(cavity)
   claim if result is none { identical(self, old self) } else { @score > old @score }
+  claim if result is some(cleaning) { @cleanings == old @cleanings + [cleaning] }
 
   if @is_clean(cavity) { return none }
   cleaning = Cleaning { cavity, tick, streak: @streak_at(tick) }
