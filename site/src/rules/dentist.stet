@@ -36,6 +36,7 @@ pub type Dentist {
   pub readonly hold: Hold = :gripped,
   is_on_enamel: Bool = false,
 }
+  claim every method { @rope.follows(old @rope) }
 
 pub fn Dentist.new(take rope: Rope, velocity: Vector) -> Dentist { Dentist { rope, velocity } }
 
@@ -44,9 +45,8 @@ pub fn Dentist.position(self) -> Vector { @rope.route.end.position() }
 pub fn Dentist.throw(edit self, velocity: Vector) { @velocity = velocity }
 
 pub fn Dentist.tick(edit self, is_letting_run: Bool) {
-  // A gripped rope doesn't lengthen, and rope that's been paid out never comes back.
+  // A gripped rope doesn't lengthen.
   claim is_letting_run or @rope.paid_out == old @rope.paid_out
-  claim @rope.paid_out >= old @rope.paid_out
 
   if is_letting_run and @rope.spare() > 0 {
     @hold = :running

@@ -40,6 +40,8 @@ pub type Descent {
   // A scorecard has no cavity twice, and nothing ever comes off this one. So each scores once.
   claim @scorecard.cavity_count == @molar.cavities.size
   claim every method { @scorecard.follows(old @scorecard) }
+  // It's one rope from start to finish, which only unwraps in reverse and is never wound in.
+  claim every method { @dentist.rope.follows(old @dentist.rope) }
 
 pub fn Descent.new(plan: Plan) -> Descent {
   molar = carve(plan)

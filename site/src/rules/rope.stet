@@ -14,6 +14,16 @@ pub type Rope {
   claim is_clear(@route, @tooth)
   // Its stretched sections never total more than the length paid out, and that's limited.
   claim @route.sections().sum(section => section.length()) <= @paid_out <= @full_length
+  claim every method { @follows(old self) }
+
+// How a rope may change in one step. It stays tied where it was, what's been paid out never comes
+// back, and it unwraps from ridges in the reverse order that it wrapped.
+pub spec fn Rope.follows(self, earlier: Rope) -> Bool {
+  @route.anchor == earlier.route.anchor
+    and @full_length == earlier.full_length
+    and @paid_out >= earlier.paid_out
+    and unwraps_in_reverse(earlier.route.wraps, @route.wraps, @route.end)
+}
 
 spec fn is_clear(route: Route, tooth: Tooth) -> Bool {
   tooth.is_clear_of(route.free_section())
@@ -48,16 +58,14 @@ pub fn Rope.slack(self) -> Size { @paid_out - @route.length() }
 
 pub fn Rope.pay_out(edit self, length: Size) {
   claim @paid_out == min(old @paid_out + length, @full_length)
-  claim @route == old @route and @full_length == old @full_length
+  claim @route == old @route
 
   @paid_out += min(length, @spare())
 }
 
 pub fn Rope.move_end(edit self, target: Point) -> Answer {
   claim if result == :moved { @route.end == target } else { identical(self, old self) }
-  claim if result == :moved { unwraps_in_reverse(old @route.wraps, @route.wraps, target) }
-  claim @paid_out == old @paid_out and @full_length == old @full_length
-  claim @route.anchor == old @route.anchor
+  claim @paid_out == old @paid_out
 
   var route = @route
   route.drag_to(target, @tooth.ridges)

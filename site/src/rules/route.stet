@@ -9,6 +9,12 @@ pub fn Wrap.section(self) -> Segment { Segment { from: @from, to: @ridge.at } }
 
 // Whether a rope that led on to this point would bend away from the ridge, and so come off it.
 pub fn Wrap.is_undone_by(self, point: Point) -> Bool {
+  // It's undone once the point is across the rope's line from the tooth, and not before.
+  spec point_side = @section().side_of(point)
+  spec tooth_side = @section().side_of(@ridge.corner)
+  claim if tooth_side > 0 { result == (point_side < 0) }
+  claim if tooth_side < 0 { result == (point_side > 0) }
+
   @section().side_of(point).sign() == -@section().side_of(@ridge.corner).sign()
 }
 
@@ -69,7 +75,8 @@ pub fn Route.drag_to(edit self, target: Point, ridges: [Ridge]) {
 // The oldest wraps are kept as they were. All of those after them came off, because the rope's new
 // end had undone them, and none of those is among the wraps that follow.
 pub spec fn unwraps_in_reverse(before: [Wrap], after: [Wrap], end: Point) -> Bool {
-  any kept in 0..=min(before.size, after.size) { keeps_oldest(before, after, end, kept) }
+  before == after
+    or any kept in 0..=min(before.size, after.size) { keeps_oldest(before, after, end, kept) }
 }
 
 spec fn keeps_oldest(before: [Wrap], after: [Wrap], end: Point, kept: Int) -> Bool {
