@@ -1,5 +1,9 @@
-import test_tabs { BrowserTab, TestColor, wait }
+import test_tabs { BrowserTab, TestColor, css, wait }
+import vectors { vec2 }
 import ./player { canvas, descend, open_game, perfect_presses, play }
+import ./rules/blocks { is_inside }
+import ./rules/descent { Descent }
+import ./rules/patients { Patient }
 
 with test_tabs
 
@@ -10,8 +14,9 @@ const rope_yellow = TestColor { r: 255, g: 182, b: 39, a: 255 }
 const x_ray_green = TestColor { r: 196, g: 240, b: 80, a: 255 }
 
 // In this window a pixel is a centimeter, and the groove's middle is 600 from the left.
-fn open_life_size() -> BrowserTab {
+fn open_life_size(patient: Patient = :bramble) -> BrowserTab {
   tab = open_game()
+  tab.click(css(".patients b", text: patient.title))
   descend(tab)
   tab.resize(1200, 820)
   tab
@@ -24,6 +29,32 @@ fn column_has(tab: BrowserTab, x: F64, color: TestColor) -> Bool {
   }
 
   false
+}
+
+test "the enamel that's painted is the enamel that the rope is checked against" {
+  set_time_limit(120s)
+  patient = each(Patient.all)
+  tab = open_life_size(patient: patient)
+  wait(1s)
+  descent = Descent(patient.plan())
+  (tooth, spots) = (descent.dentist.rope.tooth, descent.molar.cavities + descent.molar.tender_spots)
+  var solid_in_groove = 0
+  for x in -390..400 by 40 {
+    for y in 240..=600 by 60 {
+      // The enamel is shaded at its edges, and stained around each spot.
+      point = vec2(F64(x), F64(y))
+      if tooth.surface_near(point, 25.0) is not none { continue }
+      if spots.any(spot => (spot.at - point).length() < 85.0) { continue }
+
+      // While the dentist hangs at the top, the cusps are about 210 from the top of the window.
+      color = tab.color_at(canvas, 600.0 + point.x, 210.0 + point.y)
+      is_painted = color.r >= 240 and color.g >= 228
+      expect is_painted == is_inside(tooth, point)
+      if is_painted { solid_in_groove += 1 }
+    }
+  }
+
+  expect solid_in_groove > 0
 }
 
 test "a germ gives way to a filling where it's cleaned, and goes from the X-ray" {

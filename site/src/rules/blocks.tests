@@ -1,10 +1,22 @@
-// Plain shapes for the tests to build teeth from. They're measured in centimeters.
+// Plain shapes for the tests to build teeth from, and plain ways to look at them. They're measured
+// in centimeters.
 import vectors { vec2 }
-import ./geometry { Point }
-import ./tooth { Outline }
+import ./geometry { Point, Vector }
+import ./tooth { Outline, Tooth }
 
 pub fn at(x: F64, y: F64) -> Point { Point.nearest(vec2(x, y)) }
 
 pub fn block(left: F64, top: F64, right: F64, bottom: F64) -> Outline {
   [at(left, top), at(right, top), at(right, bottom), at(left, bottom)]
+}
+
+// This counts crossings in floats, so it shares nothing with the rope's own check.
+pub fn is_inside(tooth: Tooth, point: Vector) -> Bool {
+  crossings = tooth.edges.count(edge => {
+    (a, b) = (edge.from.position(), edge.to.position())
+    (a.y > point.y) != (b.y > point.y)
+      and point.x < a.x + (point.y - a.y) / (b.y - a.y) * (b.x - a.x)
+  })
+
+  crossings % 2 == 1
 }

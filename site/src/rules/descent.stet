@@ -37,6 +37,9 @@ pub type Descent {
   flinched_at: Size? = none,
   ticks_without_rope: Size = 0,
 }
+  // The rope is checked against the tooth that's drawn, and that never changes.
+  claim @dentist.rope.tooth.value == @molar.tooth
+  claim every method { identical(@molar, old @molar) }
   // A scorecard has no cavity twice, and nothing ever comes off this one. So each scores once.
   claim @scorecard.cavity_count == @molar.cavities.size
   claim every method { @scorecard.follows(old @scorecard) }

@@ -1,7 +1,6 @@
+import ./blocks { is_inside }
 import ./dentist { body_radius, ticks_per_second }
 import ./descent { Descent }
-import ./geometry { Vector }
-import ./tooth { Tooth }
 
 // How many tenths of a second to grip the rope for, and then how many to let it run for.
 type Tenths = Int where 0 <= it <= 25
@@ -44,17 +43,6 @@ test "just holding the button down ends the descent, and earns no star" {
   var descent = Descent(each(Patient.all).plan())
   for _ in 0..30 * ticks_per_second { _ = descent.tick(true) }
   expect descent.ending is not none and descent.scorecard.stars() == 0
-}
-
-// This counts crossings in floats, so it shares nothing with the rope's own check.
-fn is_inside(tooth: Tooth, point: Vector) -> Bool {
-  crossings = tooth.edges.count(edge => {
-    (a, b) = (edge.from.position(), edge.to.position())
-    (a.y > point.y) != (b.y > point.y)
-      and point.x < a.x + (point.y - a.y) / (b.y - a.y) * (b.x - a.x)
-  })
-
-  crossings % 2 == 1
 }
 
 fn expect_natural_rope(descent: Descent) {

@@ -16,10 +16,11 @@ pub type Rope {
   claim @route.sections().sum(section => section.length()) <= @paid_out <= @full_length
   claim every method { @follows(old self) }
 
-// How a rope may change in one step. It stays tied where it was, what's been paid out never comes
-// back, and it unwraps from ridges in the reverse order that it wrapped.
+// How a rope may change in one step. It stays tied where it was on the same tooth, what's been
+// paid out never comes back, and it unwraps from ridges in the reverse order that it wrapped.
 pub spec fn Rope.follows(self, earlier: Rope) -> Bool {
-  @route.anchor == earlier.route.anchor
+  @tooth == earlier.tooth
+    and @route.anchor == earlier.route.anchor
     and @full_length == earlier.full_length
     and @paid_out >= earlier.paid_out
     and unwraps_in_reverse(earlier.route.wraps, @route.wraps, @route.end)
@@ -35,6 +36,12 @@ pub type Answer = moved | too_short(shortfall: Size, pivot: Point) | blocked
 
 // A straight rope with no slack. It's none if the tooth is in the way, or the rope won't reach.
 pub fn Rope.hang(take tooth: Tooth, anchor: Point, end: Point, full_length: Size) -> Rope? {
+  claim if result is some(rope) {
+    rope.tooth.value == tooth and rope.full_length == full_length
+  }
+
+  claim if result is some(rope) { rope.route == Route(anchor, end) }
+
   route = Route(anchor, end)
   if route.length() > full_length or not tooth.is_clear_of(route.free_section()) { return none }
   Rope { tooth: Frozen.of(tooth), route, paid_out: route.length(), full_length }

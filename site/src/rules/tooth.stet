@@ -16,11 +16,20 @@ pub type Tooth {
   pub readonly edges: List<Segment>,
   pub readonly ridges: List<Ridge>,
 }
+  // The edges, which a rope is checked against, are just the sides of the outlines that are drawn.
+  claim @edges == @outlines.flat_map(sides_of)
+
+spec fn sides_of(outline: [Point]) -> [Segment] {
+  range_list(0, outline.size)
+    .map(i => Segment { from: outline[i], to: outline[(i + 1) % outline.size] })
+}
 
 // A place on the enamel, and the direction that leads straight away from it.
 pub data Surface { at: Vector, outward: Vector }
 
 pub fn Tooth.new(take outlines: List<Outline>) -> Tooth {
+  claim result.outlines == outlines
+
   var edges = List<Segment>(), ridges = List<Ridge>()
   for outline in outlines {
     for i, corner in outline {
