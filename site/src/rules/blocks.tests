@@ -1,7 +1,7 @@
 // Plain shapes for the tests to build teeth from, and plain ways to look at them. They're measured
 // in centimeters.
 import vectors { vec2 }
-import ./geometry { Point, Vector }
+import ./geometry { Point, Segment, Vector }
 import ./tooth { Outline, Tooth }
 
 pub fn at(x: F64, y: F64) -> Point { Point.nearest(vec2(x, y)) }
@@ -19,4 +19,13 @@ pub fn is_inside(tooth: Tooth, point: Vector) -> Bool {
   })
 
   crossings % 2 == 1
+}
+
+// The angle that a line of sight from a point turns through, as it follows a rope from end to end.
+// A rope that hopped over the point would change this by a whole turn.
+pub fn angle_around(point: Vector, sections: [Segment]) -> F64 {
+  sections.sum(section => {
+    (from, to) = (section.from.position() - point, section.to.position() - point)
+    from.cross(to).atan2(from.dot(to))
+  })
 }

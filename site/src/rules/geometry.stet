@@ -46,6 +46,14 @@ pub fn Segment.side_of(self, point: Point) -> Int {
   (@to.x - @from.x) * (point.y - @from.y) - (@to.y - @from.y) * (point.x - @from.x)
 }
 
+// This is 1 if the segment passes the point on its right going down, -1 going up, and otherwise 0.
+// Around a closed loop, these add up to the number of times that it circles the point.
+pub fn Segment.passes(self, point: Point) -> Int {
+  if @from.y <= point.y < @to.y and @side_of(point) > 0 { return 1 }
+  if @to.y <= point.y < @from.y and @side_of(point) < 0 { return -1 }
+  0
+}
+
 // Whether two segments have no point in common. Touching counts as meeting.
 pub fn are_apart(a: Segment, b: Segment) -> Bool {
   is_above(a, b)

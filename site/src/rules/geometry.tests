@@ -20,3 +20,19 @@ test "segments that cross, touch or overlap aren't apart" {
   expect are_apart(segment(0, 0, 4, 4), segment(5, 5, 6, 6))
   expect are_apart(segment(0, 0, 4, 4), segment(3, 2, 4, 0))
 }
+
+type Small = Int where -3 <= it <= 3
+
+test "a triangle's sides pass a point once in all if it's inside, and otherwise cancel out" (
+  corners: [(Small, Small); 3],
+) {
+  sides = List.filled_by(3, i => {
+    (from, to) = (corners[i], corners[(i + 1) % 3])
+    segment(from.0, from.1, to.0, to.1)
+  })
+
+  origin = Point { x: 0, y: 0 }
+  turns = sides.map(side => side.side_of(origin).sign())
+  if turns.has(0) { return }
+  expect sides.sum(side => side.passes(origin)) == turns.sum() / 3
+}

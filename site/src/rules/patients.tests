@@ -1,6 +1,10 @@
-import ./blocks { is_inside }
+import math { pi }
+import vectors { vec2 }
+import ./blocks { angle_around, is_inside }
 import ./dentist { body_radius, ticks_per_second }
 import ./descent { Descent }
+import ./geometry { Vector }
+import ./molar { groove_half_width }
 
 // How many tenths of a second to grip the rope for, and then how many to let it run for.
 type Tenths = Int where 0 <= it <= 25
@@ -74,4 +78,45 @@ test "however the button is pressed, the rope lies naturally" (
     expect descent.molar.tooth.surface_near(descent.dentist.position(), body_radius / 2.0) is none
     if descent.ticks % 30 == 0 { expect_natural_rope(descent) }
   }
+}
+
+// A point inside each bump, and inside the tip of each ledge.
+fn landmarks(plan: Plan) -> List<Vector> {
+  tips = plan.ledges.map(ledge => {
+    x = groove_half_width - ledge.reach + 40.0
+    vec2(if ledge.side == :left { -x } else { x }, ledge.depth)
+  })
+
+  tips + plan.bumps.map(bump => vec2(bump.x, bump.y))
+}
+
+fn expect_no_hops(patient: Patient, presses: [Press]) {
+  var descent = Descent(patient.plan())
+  points = landmarks(patient.plan())
+  expect points.all(point => is_inside(descent.molar.tooth, point))
+  var angles = points.map(point => angle_around(point, descent.dentist.rope.sections()))
+  for is_holding in button_states(presses) {
+    _ = descent.tick(is_holding)
+    sections = descent.dentist.rope.sections()
+    for i, point in points {
+      angle = angle_around(point, sections)
+      expect (angle - angles[i]).abs() < pi / 2.0
+      angles[i] = angle
+    }
+
+    if descent.ending is not none { break }
+  }
+}
+
+test "the rope never hops a bump or a ledge on the way to three stars" {
+  patient = each(Patient.all)
+  expect_no_hops(patient, perfect_presses(patient))
+}
+
+test "however the button is pressed, the rope never hops a bump or a ledge" (
+  patient: Patient,
+  presses: [Press; 14],
+) {
+  set_time_limit(120s)
+  expect_no_hops(patient, presses)
 }

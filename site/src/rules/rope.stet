@@ -24,6 +24,19 @@ pub spec fn Rope.follows(self, earlier: Rope) -> Bool {
     and @full_length == earlier.full_length
     and @paid_out >= earlier.paid_out
     and unwraps_in_reverse(earlier.route.wraps, @route.wraps, @route.end)
+    and hops_nothing(earlier.route, @route, @tooth)
+}
+
+// The old route, the way that its end went and the new route make a loop, which doesn't circle any
+// solid part. The loop touches no enamel, so one corner of a part stands for all of it.
+spec fn hops_nothing(before: Route, after: Route, tooth: Tooth) -> Bool {
+  path = Segment { from: before.end, to: after.end }
+  before == after
+    or (tooth.is_clear_of(path) and every outline in tooth.outlines {
+      if outline.first() is some(corner) {
+        before.passes(corner) + path.passes(corner) == after.passes(corner)
+      }
+    })
 }
 
 spec fn is_clear(route: Route, tooth: Tooth) -> Bool {
@@ -78,7 +91,7 @@ pub fn Rope.move_end(edit self, target: Point) -> Answer {
   route.drag_to(target, @tooth.ridges)
   length = route.length()
   if length > @paid_out { return :too_short(length - @paid_out, route.pivot()) }
-  if not @would_be_clear(route) { return :blocked }
+  if not @would_be_clear(route) or @would_hop(route) { return :blocked }
   @route = route
   :moved
 }
@@ -92,4 +105,23 @@ fn Rope.would_be_clear(self, route: Route) -> Bool {
   }
 
   @tooth.is_clear_of(route.free_section())
+}
+
+// Two routes can each be clear, and yet lie on opposite sides of a bump. Most moves change no wrap,
+// and then only the free sections can differ.
+fn Rope.would_hop(self, route: Route) -> Bool {
+  path = Segment { from: @route.end, to: route.end }
+  has_same_wraps = route.wraps == @route.wraps
+  for outline in @tooth.outlines {
+    corner = outline.first() else continue
+    gained = if has_same_wraps {
+      route.free_section().passes(corner) - @route.free_section().passes(corner)
+    } else {
+      route.passes(corner) - @route.passes(corner)
+    }
+
+    if gained != path.passes(corner) { return true }
+  }
+
+  not @tooth.is_clear_of(path)
 }

@@ -35,3 +35,24 @@ test "the end can't be moved into the tooth" {
   expect rope.move_end(at(50.0, 150.0)) == :blocked
   expect rope.move_end(at(50.0, 49.0)) == :moved
 }
+
+test "the end can't be moved through the tooth, even to where the rope could lie" {
+  var rope = hang(at(-50.0, 150.0), at(-10.0, 80.0))
+  rope.pay_out(20_000)
+  expect rope.move_end(at(20.0, 110.0)) == :blocked
+  expect rope.move_end(at(-10.0, 110.0)) == :moved and rope.move_end(at(20.0, 110.0)) == :moved
+}
+
+test "the rope can't hop a speck that's too near it for a ridge to catch" {
+  side = each(-1.0, 1.0)
+  speck = block(side * 0.75 - 0.25, 150.0, side * 0.75 + 0.25, 151.0)
+
+  // The second time, the same move would also wrap the rope around a post.
+  post = block(side * 11.6 - 10.0, 20.0, side * 11.6 + 10.0, 30.0)
+  tooth = Tooth(if each(false, true) { [post, speck] } else { [speck] })
+  var rope =
+    Rope.hang(tooth, at(0.0, 0.0), at(0.0, 200.0), 30_000) else panic("the rope should hang")
+  rope.pay_out(10_000)
+  expect rope.move_end(at(side * 2.0, 200.0)) == :blocked
+  expect rope.move_end(at(-side * 0.1, 200.0)) == :moved
+}

@@ -46,6 +46,11 @@ pub fn Route.sections(self) -> List<Segment> {
 
 pub fn Route.length(self) -> Int { @sections().sum(section => section.length()) }
 
+// Two routes between the same ends go the same way around a point if they agree on this.
+pub fn Route.passes(self, point: Point) -> Int {
+  @wraps.sum(wrap => wrap.section().passes(point)) + @free_section().passes(point)
+}
+
 // Drags the end in a straight line. That turns the rope in just one direction, so it has finished
 // unwrapping by the time that it catches on anything new.
 pub fn Route.drag_to(edit self, target: Point, ridges: [Ridge]) {

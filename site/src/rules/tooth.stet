@@ -1,6 +1,6 @@
 // The solid parts of a tooth, which the rope bends around and the dentist bounces off.
 import vectors { vec2 }
-import ./geometry { Point, Segment, Vector, are_apart }
+import ./geometry { Coordinate, Point, Segment, Vector, are_apart }
 
 // The rope's middle lies this many centimeters off the enamel, which is half of its thickness.
 pub const rope_radius = 1.5
@@ -58,7 +58,12 @@ fn outward_from(edge: Segment) -> Vector {
 pub fn Tooth.is_clear_of(self, section: Segment) -> Bool {
   claim result == every edge in @edges { are_apart(section, edge) }
 
-  @edges.all(edge => are_apart(section, edge))
+  (top, bottom) = (min(section.from.y, section.to.y), max(section.from.y, section.to.y))
+  for edge in @edges {
+    if is_level_with(edge, top, bottom) and not are_apart(section, edge) { return false }
+  }
+
+  true
 }
 
 // The enamel that's nearest to a position, if there's any within reach.
@@ -67,7 +72,7 @@ pub fn Tooth.surface_near(self, position: Vector, reach: F64) -> Surface? {
   var nearest: Surface? = none
   var least_distance = reach
   for edge in @edges {
-    if max(edge.from.y, edge.to.y) < low.y or min(edge.from.y, edge.to.y) > high.y { continue }
+    if not is_level_with(edge, low.y, high.y) { continue }
     at = closest_on(edge, position)
     distance = (position - at).length()
     if distance < least_distance {
@@ -79,6 +84,11 @@ pub fn Tooth.surface_near(self, position: Vector, reach: F64) -> Surface? {
   }
 
   nearest
+}
+
+// Most edges are wholly above or below a given stretch of the groove, and this skips them quickly.
+fn is_level_with(edge: Segment, top: Coordinate, bottom: Coordinate) -> Bool {
+  (edge.from.y >= top or edge.to.y >= top) and (edge.from.y <= bottom or edge.to.y <= bottom)
 }
 
 fn closest_on(edge: Segment, position: Vector) -> Vector {
