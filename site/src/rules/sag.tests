@@ -18,3 +18,13 @@ test "it doesn't droop into the tooth" {
   rope = slack_rope([block(80.0, 10.0, 120.0, 90.0)])
   expect sagging_sections(rope) == rope.sections()
 }
+
+test "it doesn't droop to the far side of a small bump" {
+  rope = slack_rope([block(90.0, 5.0, 110.0, 15.0)])
+  expect sagging_sections(rope) == rope.sections()
+}
+
+test "it still droops beside one" {
+  rope = slack_rope([block(90.0, -15.0, 110.0, -5.0), block(-30.0, 5.0, -10.0, 15.0)])
+  expect sagging_sections(rope) == sagging_sections(slack_rope([]))
+}
