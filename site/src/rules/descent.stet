@@ -58,10 +58,28 @@ pub fn Descent.new(plan: Plan) -> Descent {
 }
 
 pub fn Descent.tick(edit self, is_holding: Bool) -> List<Event> {
-  claim if old @ending is not none { identical(self, old self) }
+  claim if old @ending is none { @ticks == old @ticks + 1 } else { identical(self, old self) }
 
   // The page shows points for just the cleanings that this tick added to the scorecard.
   claim @scorecard.cleanings == old @scorecard.cleanings + cleanings_in(result)
+
+  // The rope only runs while the button is held, or for half a second after a flinch.
+  claim if @dentist.rope.paid_out > old @dentist.rope.paid_out and not is_holding {
+    old @flinched_at is some(tick) and 2 * (@ticks - tick) < ticks_per_second
+  }
+
+  // A flinch is counted once and timed, and never comes within two seconds of the last.
+  claim @scorecard.flinches
+    == old @scorecard.flinches + result.count(event => event is :flinched(_))
+  claim if @scorecard.flinches == old @scorecard.flinches {
+    @flinched_at == old @flinched_at
+  } else {
+    @scorecard.flinches == old @scorecard.flinches + 1 and @flinched_at == @ticks
+  }
+
+  claim if @scorecard.flinches > old @scorecard.flinches and old @flinched_at is some(tick) {
+    @ticks - tick >= 2 * ticks_per_second
+  }
 
   if @ending is not none { return [] }
   @ticks += 1
@@ -85,6 +103,7 @@ fn Descent.has_flinched_within(self, ticks: Int) -> Bool {
 
 fn Descent.brush(edit self) -> List<Event> {
   claim @scorecard.cleanings == old @scorecard.cleanings + cleanings_in(result)
+  claim every event in result { event is :cleaned(_) }
 
   var events = List<Event>()
   for number, cavity in @molar.cavities {

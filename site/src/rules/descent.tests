@@ -76,3 +76,49 @@ test "a dentist who's flung over a cusp isn't left stranded there" {
   _ = descent.play(10, is_holding: true)
   expect descent.ending == :overboard
 }
+
+// Plays a tick with the first cavity and a tender spot put these many centimeters to the dentist's
+// right, so that a test can choose just when each is touched.
+fn Descent.tick_beside(edit self, cavity: F64 = 300.0, tender_spot: F64 = 300.0) -> List<Event> {
+  var ahead = copy self
+  _ = ahead.tick(false)
+  position = ahead.dentist.position()
+  var molar = @molar.value
+  molar.cavities[0] = Surface { at: position + vec2(cavity, 0.0), outward: vec2(-1.0, 0.0) }
+  molar.tender_spots = [Surface { at: position + vec2(tender_spot, 0.0), outward: vec2(-1.0, 0.0) }]
+  real = replace(edit @molar, Frozen.of(molar))
+  events = @tick(false)
+  @molar = real
+  events
+}
+
+// A groove with nothing in it but one cavity, which is out of reach.
+fn start_empty() -> Descent { Descent(Plan { rope_meters: 40, cavities: [far_cavity] }) }
+
+test "the brush reaches 66 cm, and a tender spot is touched from 42" {
+  var descent = start_empty()
+  expect descent.tick_beside(cavity: 66.1, tender_spot: 42.1).is_empty()
+  expect descent.tick_beside(tender_spot: 41.9) is [:flinched(_)]
+  expect descent.tick_beside(cavity: 65.9) is [:cleaned(_)]
+}
+
+test "a flinch lets the rope slip until half a second after it" {
+  var descent = start_empty()
+  _ = descent.tick_beside(tender_spot: 0.0)
+  paid_out = descent.dentist.rope.paid_out
+  for _ in 1..60 {
+    expect descent.tick(false).is_empty() and descent.dentist.hold == :running
+  }
+
+  _ = descent.tick(false)
+  expect descent.dentist.hold != :running and descent.dentist.rope.paid_out > paid_out + 10_000
+}
+
+test "the giant is numb for two seconds after each flinch, and then feels it again" {
+  var descent = start_empty(), flinch_ticks = List<Int>()
+  for _ in 0..600 {
+    if descent.tick_beside(tender_spot: 0.0) is [:flinched(_)] { flinch_ticks.push(descent.ticks) }
+  }
+
+  expect flinch_ticks == [1, 241, 481] and descent.ending == :spat_out
+}
