@@ -81,6 +81,12 @@ pub fn Descent.tick(edit self, is_holding: Bool) -> List<Event> {
     @ticks - tick >= 2 * ticks_per_second
   }
 
+  // A clean tooth always ends it as spotless, even if the third flinch comes in the same tick.
+  claim if old @ending is none { (@ending == :spotless) == @scorecard.is_spotless() }
+  claim if old @ending is none and @ending != :spotless {
+    (@ending == :spat_out) == (@scorecard.flinches >= 3)
+  }
+
   if @ending is not none { return [] }
   @ticks += 1
   @dentist.tick(is_holding or @has_flinched_within(slip_ticks))

@@ -122,3 +122,11 @@ test "the giant is numb for two seconds after each flinch, and then feels it aga
 
   expect flinch_ticks == [1, 241, 481] and descent.ending == :spat_out
 }
+
+test "the last cavity wins over a third flinch in the same tick, but that flinch still counts" {
+  var descent = start_empty()
+  for _ in 0..480 { _ = descent.tick_beside(tender_spot: 0.0) }
+  expect descent.tick_beside(cavity: 0.0, tender_spot: 0.0) is [:cleaned(_), :flinched(_)]
+  expect descent.ending == :spotless
+  expect descent.scorecard.flinches == 3 and descent.scorecard.stars() == 2
+}

@@ -86,6 +86,11 @@ pub fn Scorecard.flinch(edit self) {
 }
 
 pub fn Scorecard.stars(self) -> Stars {
+  spec left = @cavity_count - @cleanings.size
+  claim (result >= 1) == (@cleanings.size >= left)
+  claim (result >= 2) == every cavity in 0..@cavity_count { @is_clean(cavity) }
+  claim (result == 3) == (result >= 2 and @flinches == 0)
+
   if @is_spotless() {
     return if @flinches == 0 { 3 } else { 2 }
   }

@@ -37,3 +37,13 @@ test "the stars are for half of the cavities, all of them, and all without a fli
   card.flinch()
   expect card.stars() == 2
 }
+
+test "half of an odd number of cavities is rounded up" {
+  var card = Scorecard(5), stars = List<Int>()
+  for cavity in 0..5 {
+    _ = card.clean(cavity, 0)
+    stars.push(card.stars())
+  }
+
+  expect stars == [0, 0, 1, 1, 3]
+}
