@@ -39,6 +39,24 @@ test "the brush doesn't reach through a bump" {
   expect nearest < brush_reach
 }
 
+test "a tender spot isn't touched through a bump" {
+  small_bump = Bump { x: 0.0, y: 165.0, radius: 11.5 }
+  var descent = Descent(Plan {
+    rope_meters: 40,
+    bumps: [small_bump],
+    cavities: [far_cavity],
+    tender_spots: [vec2(0.0, 200.0)],
+  })
+
+  var nearest = 1000.0
+  for _ in 0..ticks_per_second {
+    expect descent.tick(false).is_empty()
+    nearest = min(nearest, (descent.dentist.position() - descent.molar.tender_spots[0].at).length())
+  }
+
+  expect nearest < tender_radius + body_radius
+}
+
 test "a tender spot makes the giant flinch once, and the rope slips" {
   var descent = start(cavities: [far_cavity], tender_spots: [bump_top])
   while descent.tick(false).is_empty() {}
@@ -58,9 +76,11 @@ test "the third flinch ends the descent" {
 test "when the rope runs out, there are four seconds for a last swing" {
   var descent = Descent(Plan { rope_meters: 3, cavities: [far_cavity] })
   while descent.dentist.rope.spare() > 0 { _ = descent.tick(true) }
-  _ = descent.play(3)
+
+  // The tick in which it ran out is the first of those.
+  for _ in 2..4 * ticks_per_second { _ = descent.tick(false) }
   expect descent.ending is none
-  _ = descent.play(1)
+  _ = descent.tick(false)
   expect descent.ending == :out_of_rope
 }
 
@@ -72,9 +92,9 @@ test "reaching the gum ends the descent" {
 
 test "a dentist who's flung over a cusp isn't left stranded there" {
   var descent = Descent(Plan { rope_meters: 40, cavities: [far_cavity] })
-  descent.dentist.throw(vec2(800.0, -750.0))
+  descent.dentist.throw(vec2(each(-800.0, 800.0), -750.0))
   _ = descent.play(10, is_holding: true)
-  expect descent.ending == :overboard
+  expect descent.ending == :overboard and 850.0 < descent.dentist.position().x.abs() < 860.0
 }
 
 // Plays a tick with the first cavity and a tender spot put these many centimeters to the dentist's

@@ -22,4 +22,7 @@ test "it tells a swing that cleans from one that hurts" {
   bad = Forecast.of(Descent(Plan { ..plan, cavities: [far_wall], tender_spots: [bump_top] }))
   expect good.cleans() and not good.hurts()
   expect bad.hurts() and not bad.cleans()
+
+  // The dots stop at the tender spot.
+  expect (bad.path[bad.path.size - 1] - vec2(0.0, 160.0)).length().is_near(41.0, 1.0)
 }

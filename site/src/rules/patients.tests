@@ -5,6 +5,7 @@ import ./dentist { body_radius, ticks_per_second }
 import ./descent { Descent }
 import ./geometry { Vector }
 import ./molar { groove_half_width }
+import ./referee { refereed }
 
 // How many tenths of a second to grip the rope for, and then how many to let it run for.
 type Tenths = Int where 0 <= it <= 25
@@ -38,15 +39,53 @@ fn perfect_presses(patient: Patient) -> List<Press> {
 
 test "every patient can be given three stars in one descent" {
   patient = each(Patient.all)
-  var descent = Descent(patient.plan())
-  for is_holding in button_states(perfect_presses(patient)) { _ = descent.tick(is_holding) }
+  descent = refereed(patient.plan(), button_states(perfect_presses(patient)))
   expect descent.ending == :spotless and descent.scorecard.stars() == 3
 }
 
 test "just holding the button down ends the descent, and earns no star" {
-  var descent = Descent(each(Patient.all).plan())
-  for _ in 0..30 * ticks_per_second { _ = descent.tick(true) }
+  descent = refereed(each(Patient.all).plan(), List.filled(30 * ticks_per_second, true))
   expect descent.ending is not none and descent.scorecard.stars() == 0
+}
+
+test "however the button is pressed, a descent goes as the referee says" (
+  patient: Patient,
+  presses: [Press; 14],
+) {
+  set_time_limit(120s)
+  _ = refereed(patient.plan(), button_states(presses))
+}
+
+// Random play seldom flinches three times, so a search found these too. Each ends with its score.
+const clumsy_descents: List<(Patient, List<Press>, Int)> = [
+  (
+    :bramble,
+    [
+      (4, 5), (23, 20), (15, 18), (8, 12), (18, 6), (6, 15), (4, 4), (16, 20), (14, 14), (8, 3),
+      (17, 7),
+    ],
+    300,
+  ),
+  (
+    :brine,
+    [
+      (7, 3), (22, 8), (1, 12), (2, 3), (9, 12), (8, 15), (24, 3), (20, 8), (5, 5), (0, 17),
+      (14, 4), (21, 5),
+    ],
+    500,
+  ),
+  (:granite, [(7, 18), (12, 18), (10, 8), (22, 6), (19, 16), (5, 18)], 600),
+]
+
+test "a descent with three flinches goes as the referee says" {
+  (patient, presses, score) = each(clumsy_descents)
+  descent = refereed(patient.plan(), button_states(presses))
+  expect descent.ending == :spat_out and descent.scorecard.score == score
+}
+
+test "each patient leads on to the next, and the last to nobody" {
+  expect Patient.all.map(patient => patient.next())
+    == [some(:brine), some(:granite), some(:frost), some(:cinder), none]
 }
 
 fn expect_natural_rope(descent: Descent) {

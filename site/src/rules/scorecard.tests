@@ -26,6 +26,16 @@ test "a flinch ends a streak, and the next cleaning starts another" {
   expect card.score == 100 + 100 + 200
 }
 
+test "a later flinch ends a streak too" {
+  var card = Scorecard(3)
+  for cavity in 0..3 {
+    _ = card.clean(cavity, cavity)
+    card.flinch()
+  }
+
+  expect card.score == 300
+}
+
 test "the stars are for half of the cavities, all of them, and all without a flinch" {
   var card = Scorecard(4), stars = List<Int>()
   for cavity in 0..4 {
