@@ -122,6 +122,24 @@ test "a score that's no higher isn't a new best, but its stars still count" {
   expect tab.texts(css(".best"))[0] == best.with_commas() and tab.count(css(".earned")) == 3
 }
 
+test "records that another tab saves during a descent aren't lost when it ends" {
+  set_time_limit(120s)
+  tab = open_game()
+  descend(tab)
+  play(tab, perfect_presses[..3])
+  tab.store(
+    :local,
+    "molar.records",
+    `{"by_patient":{"bramble":{"stars":1,"score":1600},"brine":{"stars":1,"score":700}}}`,
+  )
+  play(tab, perfect_presses[3..])
+
+  // A small window shows only the chosen patient's score.
+  tab.resize(1200, 820)
+  tab.reload()
+  expect tab.texts(css(".best")) == ["1,600", "700", "", "", ""] and tab.count(css(".earned")) == 4
+}
+
 test "a descent can be finished when the saved records are damaged and there's no room for more" {
   set_time_limit(120s)
   tab = open_game()

@@ -21,7 +21,7 @@ pub var is_paused = false
 pub live is_playing = @phase == :descending and not @is_paused
 
 pub var patient = Patient.bramble
-pub var descent = Descent(Patient.bramble.plan())
+pub var descent = first_descent()
 
 // The camera trails the dentist, and looks at this point.
 pub var focus = anchor
@@ -41,6 +41,8 @@ pub live is_report_fresh = @phase == :reviewing and @seconds_since_ending < ling
 
 live saved = storage.slot("molar.records", Records {})
 pub var is_new_best = false
+
+fn first_descent() -> Descent { Descent(Patient.bramble.plan()) }
 
 pub fn best_for(patient: Patient) -> Best { @saved.value.best(patient.name) }
 
@@ -65,6 +67,9 @@ pub fn resume() { @is_paused = false }
 pub fn wants_less_motion() -> Bool { Window.matches_media("(prefers-reduced-motion: reduce)") }
 
 pub fn advance(seconds: F64) {
+  // The rules are proved of one descent, so a frame mustn't swap it for a new one.
+  claim never uses Descent.new except [first_descent]
+
   if @is_paused { return }
   for edit burst in @recent { burst.age += seconds }
   @recent.retain(burst => burst.age < burst_seconds)
