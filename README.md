@@ -4,10 +4,10 @@ A one-button game on a 2D canvas. A tiny dentist hangs from a toothpick on top o
 
 **Hold** the mouse, a finger, Space or ↓ to let the rope run. **Let go** to grip it, which turns the fall into a swing. The rope bends around ledges and bumps, and whips the dentist up to the cavities beneath them. A dotted line shows where letting go would take you.
 
-- A cavity is worth 100. Cleaning each within four seconds of the last multiplies that, by up to five.
-- A red tender spot makes the giant flinch, which shakes rope loose and ends the streak.
-- A descent ends when the tooth is clean, at the third flinch, at the gum, over a cusp, or four seconds after the rope runs out.
-- There are five patients. The stars are for half of the cavities, all of them, and all without a flinch. The browser keeps your best from finished descents.
+- The brush reaches 66 cm from the dentist's middle, but not through enamel. A cavity is worth 100. Cleaning each within four seconds of the last multiplies that, by up to five.
+- Coming within 42 cm of a red tender spot makes the giant flinch. That throws the dentist off, ends the streak and lets the rope slip for half a second. The giant is then numb until two seconds after the flinch.
+- A descent ends when the tooth is clean, at the third flinch, at the gum, over a cusp, or four seconds after the rope runs out. If two of those come together, the earlier in that list wins. So the last cavity beats the third flinch, though that flinch still costs a star.
+- There are five patients. The stars are for at least half of the cavities, all of them, and all without a flinch. The browser keeps your best from finished descents.
 - R starts over, Q goes back to the patients, P pauses for help, and M mutes.
 
 It's written in Stet, whose pages are experimental, and has only been tried in Chromium.
@@ -21,21 +21,37 @@ It's written in Stet, whose pages are experimental, and has only been tried in C
 
 The rope lives on a grid of whole numbers, a tenth of a millimeter apart. The physics uses floats, and can only propose where the rope's end should go.
 
+These are proved of every tick of a descent, however the button is pressed.
+
 | Rule | What's proved |
 |-|-|
-| The rope never cuts through the tooth. | The rope is in one piece from the anchor to the dentist, and no section of it crosses or touches an edge of the enamel. Nor does the droop that's drawn when it's slack. |
-| Its stretched sections never total more than the length paid out. | That holds with each section's length rounded up. No more is paid out than there is, and the physics pays out none unless it's told to let the rope run. |
-| It unwraps from ridges in the reverse order that it wrapped. | A move takes off only the newest wraps, and the older ones stay as they were. |
-| Each cavity scores once. | No cavity is on the scorecard twice, and the score is the sum of what's on it. |
+| The rope never cuts through the tooth. | The rope is in one piece from the anchor to the dentist, and no section of it crosses or touches an edge of the enamel. Between one tick and the next, its end passes through no enamel, and it doesn't hop to the other side of a bump. The droop that's drawn when it's slack is in one piece too, touches no edge and hops no bump. |
+| It's the same tooth throughout. | The edges that the rope is checked against are just the sides of the outlines that the picture is given, and they never change. |
+| Its stretched sections never total more than the length paid out. | That holds with each section's length rounded up. No more is paid out than there is, and none ever comes back. It only runs while the button is held, or for half a second after a flinch. |
+| It unwraps from ridges in the reverse order that it wrapped. | A tick takes off only the newest wraps, and only those that the dentist has swung back past. The older ones stay as they were, and so does the anchor. |
+| Each cavity scores once. | No cavity is on the scorecard twice, nothing ever comes off it, and the score is the sum of what's on it. The cleanings that the page is told to show are just those that were scored. |
 
-The first two are checked on every move, and a move that would break one is refused. The proof is that nothing gets around that check. It's also proved that entering a result never lowers a best score or its stars.
+It's also proved that:
 
-The rest is only tested:
+- Flinches are at least two seconds apart, and none is ever taken off the count.
+- A descent ends as spotless just when every cavity is clean, and otherwise as spat out just when the third flinch comes. Nothing changes once it has ended.
+- Each star is given just when it's earned.
+- Entering a result never lowers a best score or its stars.
 
-- The rope catches on each ridge that it sweeps into, and lets go when the dentist swings back past it. Generated play on the five teeth finds no rope inside the enamel, and no dentist stopped by a refused move.
+### Where the proofs stop
+
+- Staying out of the tooth, hopping nothing and staying within the length paid out are checked on every move, and a move that would break one is refused. A droop is checked too, and drawn straight if it fails. The proof is that nothing gets around those checks, so a rope that never moved would pass.
+- A hop is found by counting how often the rope goes around one corner of each solid part. That this count is right is only tested. That one corner can stand for a whole part is argued in rope.stet, and isn't proved.
+- The rules about what a tick may change bind every method of `Descent`, including any that's added later. They don't stop code from replacing the whole descent. The compiler checks that a frame doesn't call `Descent.new`, other than through the function that makes the page's first one.
+- No claim says what's painted, and none rules out a panic.
+
+### What's only tested
+
+- The rope starts outside the enamel, catches on each ridge that it sweeps into, and lets go when the dentist swings back past it. Generated play on the five teeth finds no rope inside the enamel, no hop over a bump or a ledge, and no dentist stopped by a refused move.
 - Each patient can be given three stars in one descent.
-- The carving of the teeth and their edges, the physics, the brush's reach, streaks, stars, flinches, endings and the dotted line.
-- The controls, the figures on the page, saving, and a few pixels of the picture.
+- Which cavities and tender spots are touched, the points and streaks, how long a slip lasts, that numbness wears off, and the other three endings. Descents on the five teeth are compared, tick by tick, with a plain model in rules/referee.tests.
+- The carving of the teeth, the physics and the dotted line.
+- The controls, the figures on the page, saving, and a few pixels of the picture. For each patient, the enamel that's painted near the top of the groove is compared with the tooth that the rope is checked against.
 
 The tests run the sounds, but nothing checks what they sound like.
 
@@ -49,7 +65,7 @@ The tests run the sounds, but nothing checks what they sound like.
 
 It's all in site/src.
 
-- rules/ has no vars or views. Start with rope.stet, then route.stet, dentist.stet and descent.stet. The teeth are in plans.stet, and a change to them or to the physics needs new winning presses in the tests.
+- rules/ has no vars or views. Start with rope.stet, then route.stet, dentist.stet and descent.stet. The teeth are in plans.stet, and a change to them or to the physics needs new winning and losing presses in the tests.
 - game.stet has the state, and button.stet and commands.stet have the input.
 - stage.stet runs the frames, and scene.stet puts each together from the pictures in paint/.
 - views/ has what's shown over the canvas.

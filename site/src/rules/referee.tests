@@ -1,5 +1,5 @@
 // A plain model of a descent, for the tests to compare the real one with. It shares the physics and
-// the tooth. Its rules and numbers are written out from README.md, so don't import them.
+// the tooth. Its rules and numbers are written out on purpose, so don't import them.
 import vectors { vec2 }
 import ./blocks { at }
 import ./dentist { Dentist }
