@@ -26,7 +26,7 @@ These are proved of every tick of a descent, however the button is pressed.
 | Rule | What's proved |
 |-|-|
 | The rope never cuts through the tooth. | The rope is in one piece from the anchor to the dentist, and no section of it crosses or touches an edge of the enamel. Between one tick and the next, its end passes through no enamel, and it doesn't hop to the other side of a bump. The droop that's drawn when it's slack is in one piece too, touches no edge and hops no bump. |
-| It's the same tooth throughout. | The edges that the rope is checked against are just the sides of the outlines that the picture is given, and they never change. |
+| It's the same tooth throughout. | The edges that the rope is checked against are just the sides of the molar's outlines, and they never change. |
 | Its stretched sections never total more than the length paid out. | That holds with each section's length rounded up. No more is paid out than there is, and none ever comes back. It only runs while the button is held, or for half a second after a flinch. |
 | It unwraps from ridges in the reverse order that it wrapped. | A tick takes off only the newest wraps, and only those that the dentist has swung back past. The older ones stay as they were, and so does the anchor. |
 | Each cavity scores once. | No cavity is on the scorecard twice, nothing ever comes off it, and the score is the sum of what's on it. The cleanings that the page is told to show are just those that were scored. |
@@ -42,7 +42,7 @@ It's also proved that:
 
 - Staying out of the tooth, hopping nothing and staying within the length paid out are checked on every move, and a move that would break one is refused. A droop is checked too, and drawn straight if it fails. The proof is that nothing gets around those checks, so a rope that never moved would pass.
 - A hop is found by counting how often the rope goes around one corner of each solid part. That this count is right is only tested. That one corner can stand for a whole part is argued in rope.stet, and isn't proved.
-- The rules about what a tick may change bind every method of `Descent`, including any that's added later. They don't stop code from replacing the whole descent. The compiler checks that a frame doesn't call `Descent.new`, other than through the function that makes the page's first one.
+- The table's rules bind every method of `Descent`, including any that's added later, except for when the rope runs and what the page is told, which are claimed of `tick` alone. So are the flinches' timing and the endings. None of them stops code from replacing the whole descent, or a plain function in descent.stet from changing one. The compiler checks that a frame doesn't call `Descent.new`, other than through the function that makes the page's first one.
 - No claim says what's painted, and none rules out a panic.
 
 ### What's only tested
