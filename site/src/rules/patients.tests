@@ -83,6 +83,19 @@ test "a descent with three flinches goes as the referee says" {
   expect descent.ending == :spat_out and descent.scorecard.score == score
 }
 
+// Quick taps, in twentieths of a second, that climb out of the groove and onto the right-hand cusp.
+const cusp_taps: List<(Int, Int)> = [
+  (1, 4), (1, 1), (1, 2), (5, 3), (4, 1), (4, 4), (3, 3), (2, 4), (2, 3), (1, 3), (24, 3), (3, 8),
+  (1, 4), (1, 4), (3, 36), (2, 600),
+]
+
+test "a dentist who climbs to the top of a cusp isn't left stranded there" {
+  states =
+    cusp_taps.flat_map(((grip, run)) => List.filled(grip * 6, false) + List.filled(run * 6, true))
+
+  expect refereed(Patient.bramble.plan(), states).ending == :overboard
+}
+
 test "each patient leads on to the next, and the last to nobody" {
   expect Patient.all.map(patient => patient.next())
     == [some(:brine), some(:granite), some(:frost), some(:cinder), none]
