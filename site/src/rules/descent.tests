@@ -1,4 +1,5 @@
 import ./molar { Bump }
+import ./patients { Patient }
 
 // The first swing passes just over this bump, and nothing ever comes near the far cavity.
 const near_bump = Bump { x: 0.0, y: 172.0, radius: 12.0 }
@@ -95,6 +96,36 @@ test "a dentist who's flung over a cusp isn't left stranded there" {
   descent.dentist.throw(vec2(each(-800.0, 800.0), -750.0))
   _ = descent.play(10, is_holding: true)
   expect descent.ending == :overboard and 850.0 < descent.dentist.position().x.abs() < 860.0
+}
+
+// Where a dentist would be who sat in the middle of each edge that faces upward.
+fn seats(molar: Molar) -> List<Vector> {
+  molar.tooth.edges.filter(edge => edge.to.x > edge.from.x).map(edge => {
+    (from, to) = (edge.from.position(), edge.to.position())
+    along = (to - from).normalize_or_zero()
+    from.mix(to, 0.5) + vec2(along.y, -along.x) * body_radius
+  })
+}
+
+// Whether a dentist who's at rest here is still here after holding the button for ten seconds.
+fn is_stranded_at(seat: Vector, take descent: Descent) -> Bool {
+  (end, above) = (Point.nearest(seat), Point.nearest(seat - vec2(0.0, 5.0)))
+  rope = Rope.hang(descent.molar.tooth, above, end, 100_000) else panic("no room")
+  descent.dentist = Dentist(rope, vec2(0.0, 0.0))
+  for _ in 0..10 * ticks_per_second {
+    _ = descent.tick(true)
+    if descent.ending is not none or descent.dentist.position().y > seat.y + 20.0 { return false }
+  }
+
+  true
+}
+
+test "wherever the dentist comes to rest, holding the button leads on down or ends the descent" {
+  set_time_limit(120s)
+  descent = Descent(each(Patient.all).plan())
+  places = seats(descent.molar)
+  expect places.size > 200
+  expect places.filter(seat => is_stranded_at(seat, descent)) == []
 }
 
 // Plays a tick with the first cavity and a tender spot put these many centimeters to the dentist's
