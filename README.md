@@ -6,7 +6,7 @@ A one-button game on a 2D canvas. A tiny dentist hangs from a toothpick on top o
 
 - The brush reaches 66 cm from the dentist's middle, but not through enamel. A cavity is worth 100. Cleaning each within four seconds of the last multiplies that, by up to five.
 - Coming within 42 cm of a red tender spot makes the giant flinch. That throws the dentist off, ends the streak and lets the rope slip for half a second. The giant is then numb until two seconds after the flinch.
-- A descent ends when the tooth is clean, at the third flinch, at the gum, over a cusp, or four seconds after the rope runs out. If two of those come together, the earlier in that list wins. So the last cavity beats the third flinch, though that flinch still costs a star.
+- A descent ends when the tooth is clean, at the third flinch, at the gum, at the top of a cusp, or four seconds after the rope runs out. If two of those come together, the earlier in that list wins. So the last cavity beats the third flinch, though that flinch still costs a star.
 - There are five patients. The stars are for at least half of the cavities, all of them, and all without a flinch. The browser keeps your best from finished descents.
 - R starts over, Q goes back to the patients, P pauses for help, and M mutes.
 
@@ -49,6 +49,7 @@ It's also proved that:
 
 - The rope starts outside the enamel, catches on each ridge that it sweeps into, and lets go when the dentist swings back past it. Generated play on the five teeth finds no rope inside the enamel, no hop over a bump or a ledge, and no dentist stopped by a refused move.
 - Each patient can be given three stars in one descent.
+- The dentist isn't stranded. From the middle of any edge of the five teeth, holding the button leads on down or ends the descent.
 - Which cavities and tender spots are touched, the points and streaks, how long a slip lasts, that numbness wears off, and the other three endings. Descents on the five teeth are compared, tick by tick, with a plain model in rules/referee.tests.
 - The carving of the teeth, the physics and the dotted line.
 - The controls, the figures on the page, saving, and a few pixels of the picture. For each patient, the enamel that's painted near the top of the groove is compared with the tooth that the rope is checked against.

@@ -22,8 +22,9 @@ const numb_ticks = ticks_per_second * 2
 
 const last_swing_ticks = ticks_per_second * 4
 
-// A wild enough swing can clear a cusp, and there's no way back into the groove from beyond it.
-const beyond_the_cusps = 850.0
+// A wild enough swing can reach the top of a cusp. From this far out, the enamel is level and then
+// slopes away, so nothing would bring the dentist back into the groove.
+const top_of_the_cusps = 680.0
 
 pub type Ending = spotless | spat_out | out_of_rope | landed | overboard
 pub type Event = cleaned(Cleaning) | flinched(Surface)
@@ -147,7 +148,7 @@ fn Descent.ending_now(self) -> Ending? {
   if @scorecard.is_spotless() { return :spotless }
   if @scorecard.flinches >= flinch_limit { return :spat_out }
   if @dentist.position().y + body_radius >= gum_depth { return :landed }
-  if @dentist.position().x.abs() > beyond_the_cusps { return :overboard }
+  if @dentist.position().x.abs() > top_of_the_cusps { return :overboard }
   if @ticks_without_rope >= last_swing_ticks { return :out_of_rope }
   none
 }

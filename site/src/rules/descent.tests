@@ -95,7 +95,7 @@ test "a dentist who's flung over a cusp isn't left stranded there" {
   var descent = Descent(Plan { rope_meters: 40, cavities: [far_cavity] })
   descent.dentist.throw(vec2(each(-800.0, 800.0), -750.0))
   _ = descent.play(10, is_holding: true)
-  expect descent.ending == :overboard and 850.0 < descent.dentist.position().x.abs() < 860.0
+  expect descent.ending == :overboard and 680.0 < descent.dentist.position().x.abs() < 690.0
 }
 
 // Where a dentist would be who sat in the middle of each edge that faces upward.

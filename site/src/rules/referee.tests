@@ -93,7 +93,7 @@ fn Referee.ending(self) -> Ending? {
   if @cleaned.size == @plan.cavities.size { return :spotless }
   if @flinches == 3 { return :spat_out }
   if position.y >= 2484.0 { return :landed }
-  if position.x < -850.0 or position.x > 850.0 { return :overboard }
+  if position.x < -680.0 or position.x > 680.0 { return :overboard }
   if @ticks_without_rope == 4 * second { return :out_of_rope }
   none
 }
