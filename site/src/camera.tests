@@ -14,3 +14,9 @@ test "a zoom starts on the wide shot, and ends on the close one" {
   expect (between(wide, close, 0.0).center - wide.center).length() < 0.001
   expect between(wide, close, 1.0) == close
 }
+
+test "a phone keeps a dentist who's up on a cusp in the picture" {
+  (screen, dentist) = (vec2(390.0, 800.0), vec2(600.0, -10.0))
+  shot = close_shot(screen, dentist)
+  expect (dentist.x - shot.center.x) * shot.zoom < screen.x / 2.0
+}

@@ -11,6 +11,7 @@ const germ_green = TestColor { r: 154, g: 214, b: 48, a: 255 }
 const filling_mint = TestColor { r: 127, g: 240, b: 216, a: 255 }
 const forecast_green = TestColor { r: 93, g: 255, b: 217, a: 255 }
 const rope_yellow = TestColor { r: 255, g: 182, b: 39, a: 255 }
+const sore_red = TestColor { r: 255, g: 61, b: 99, a: 255 }
 const x_ray_green = TestColor { r: 196, g: 240, b: 80, a: 255 }
 
 // In this window a pixel is a centimeter, and the groove's middle is 600 from the left.
@@ -84,4 +85,17 @@ test "the forecast rings the cavity ahead, and the rope is painted around the le
 
   // The anchor is at 0 and the dentist is now well to its left, but the tip is at 40.
   expect column_has(tab, 35.0, rope_yellow) and not column_has(tab, 50.0, rope_yellow)
+}
+
+test "in a small window, the gauges don't hide the tender spot that the dentist is swinging at" {
+  set_time_limit(120s)
+  tab = open_life_size(patient: :granite)
+  tab.resize(800, 600)
+  play(tab, [(7, 18)])
+  wait(1400ms)
+
+  // The spot is on the left wall, about level with the foot of the gauges.
+  gauges = tab.bounding_box(css(".gauges"))
+  beside = List.filled_by(40, i => gauges.x + gauges.width + F64(i) * 2.0)
+  expect beside.any(x => tab.color_at(canvas, x, 272.0) == sore_red)
 }
