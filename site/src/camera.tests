@@ -20,3 +20,38 @@ test "a phone keeps a dentist who's up on a cusp in the picture" {
   shot = close_shot(screen, dentist)
   expect (dentist.x - shot.center.x) * shot.zoom < screen.x / 2.0
 }
+
+type Width = Int where 320 <= it <= 2600
+type Height = Int where 300 <= it <= 1600
+
+// A descent ends at 680 cm from the groove's middle, and the camera may be anywhere behind.
+type Across = Int where -690 <= it <= 690
+
+// Whether something this far across the world is on the screen, and not behind the gauges.
+fn is_in_sight(x: F64, shot: Shot, screen: Vector) -> Bool {
+  gauges_edge = if screen.x > screen.y { 168.0 } else { 0.0 }
+  gauges_edge <= screen.x / 2.0 + (x - shot.center.x) * shot.zoom <= screen.x
+}
+
+test "on any screen, the dentist is in sight however far the camera trails" (
+  width: Width,
+  height: Height,
+  across: Across,
+  trailing: Across,
+) {
+  (screen, dentist) = (vec2(F64(width), F64(height)), vec2(F64(across), 0.0))
+  shot = close_shot(screen, vec2(F64(trailing), 0.0))
+  for side in [-30.0, 30.0] { expect is_in_sight(dentist.x + side, shot, screen) }
+}
+
+test "on any screen, the groove is in sight for a meter and a half on each side of the dentist" (
+  width: Width,
+  height: Height,
+  across: Across,
+) {
+  (screen, dentist) = (vec2(F64(width), F64(height)), vec2(F64(across), 0.0))
+  shot = close_shot(screen, dentist)
+  for x in across - 150..=across + 150 by 10 {
+    if x.abs() <= 450 { expect is_in_sight(F64(x), shot, screen) }
+  }
+}

@@ -99,3 +99,20 @@ test "in a small window, the gauges don't hide the tender spot that the dentist 
   beside = List.filled_by(40, i => gauges.x + gauges.width + F64(i) * 2.0)
   expect beside.any(x => tab.color_at(canvas, x, 272.0) == sore_red)
 }
+
+test "the gauges take no more of the screen than the camera's tests allow for" {
+  set_time_limit(120s)
+  tab = open_life_size()
+  for (width, height) in [(568, 320), (640, 600), (1280, 800)] {
+    tab.resize(width, height)
+    gauges = tab.bounding_box(css(".gauges"))
+    expect gauges.x + gauges.width <= 168.0
+  }
+
+  // On an upright screen they lie along the top, far above the dentist.
+  for (width, height) in [(320, 568), (600, 600)] {
+    tab.resize(width, height)
+    gauges = tab.bounding_box(css(".gauges"))
+    expect gauges.y + gauges.height <= 80.0
+  }
+}
