@@ -118,7 +118,8 @@ dl, dd { margin: 0 }
 .report dl { display: flex; justify-content: space-around; padding: 0.7rem 0; border-block: 2px dashed var(--shade) }
 .record dt, .record dd { color: #0b7a70 }
 
-/* During a descent. Presses go through these to the canvas. */
+/* During a descent. Presses go through these to the canvas, and `close_shot` in camera.stet keeps
+   the dentist clear of the gauges. */
 
 .gauges, .prompt {
   position: absolute;

@@ -35,7 +35,7 @@ fn aim(pen: Pen, screen: Vector) {
     for burst in game.recent { pen.translate(burst.jolt().x, burst.jolt().y) }
   }
 
-  close = camera.close_shot(screen, game.focus)
+  close = camera.close_shot(screen, game.focus, game.descent.dentist.position())
   shot = camera.between(camera.wide_shot(screen), close, game.closeness)
   pen.translate(screen.x / 2.0, screen.y / 2.0)
   pen.scale(shot.zoom, shot.zoom)
