@@ -208,8 +208,37 @@ dl, dd { margin: 0 }
   .prompt { width: max-content; max-width: 50%; padding-inline: 0.9rem; text-align: center; white-space: normal }
 }
 
+/* The report's row of figures needs this width, even if it then covers some of the giant. */
+@media (orientation: landscape) {
+  .report {
+    --width: min(clamp(21.5rem, 42%, 28rem), 100% - 1.5rem);
+    right: min(56%, 100% - var(--width) - 0.75rem);
+    width: var(--width);
+  }
+}
+
 @media (max-height: 460px) {
   .clipboard:not(.report) p { display: none }
+}
+
+@media (max-width: 900px), (max-height: 460px) {
+  .report dd { font-size: 1.05rem }
+}
+
+/* On a small phone the report's buttons share one row, or they'd cover its figures. */
+@media (max-height: 460px), (orientation: portrait) and (max-height: 660px), (max-width: 350px) {
+  .report .stars { font-size: 2rem }
+  .report dl { padding-block: 0.35rem }
+  .report footer { gap: 0.4rem }
+
+  .clipboard.report footer button {
+    flex: 1;
+    min-height: 2.7rem;
+    padding: 0 0.3rem;
+    font-size: 0.9rem;
+    line-height: 1.1;
+    white-space: normal;
+  }
 }
 
 @media (prefers-reduced-motion: reduce) {
