@@ -140,6 +140,16 @@ test "records that another tab saves during a descent aren't lost when it ends" 
   expect tab.texts(css(".best")) == ["1,600", "700", "", "", ""] and tab.count(css(".earned")) == 4
 }
 
+test "a tab that missed another's record doesn't call a lower score a new best" {
+  set_time_limit(120s)
+  tab = open_game()
+  tab.store(:local, "molar.records", `{"by_patient":{"bramble":{"score":1600}}}`, is_heard: false)
+  descend(tab)
+  play(tab, perfect_presses)
+  expect tab.texts(css(".report dd"))[2..] == ["1,500", "1,600"]
+  expect tab.texts(css(".report dt"))[3] == "Best"
+}
+
 test "a descent can be finished when the saved records are damaged and there's no room for more" {
   set_time_limit(120s)
   tab = open_game()
