@@ -140,14 +140,18 @@ test "records that another tab saves during a descent aren't lost when it ends" 
   expect tab.texts(css(".best")) == ["1,600", "700", "", "", ""] and tab.count(css(".earned")) == 4
 }
 
-test "a tab that missed another's record doesn't call a lower score a new best" {
+fn records_with(score: Int) -> Text { `{"by_patient":{"bramble":{"score":` + "{score}" + `}}}` }
+
+test "a new best is one that beats what's saved, whatever the tab last heard" {
   set_time_limit(120s)
+  (heard, saved) = each((0, 1600), (1400, 1500), (1600, 1400))
   tab = open_game()
-  tab.store(:local, "molar.records", `{"by_patient":{"bramble":{"score":1600}}}`, is_heard: false)
+  tab.store(:local, "molar.records", records_with(heard))
   descend(tab)
+  tab.store(:local, "molar.records", records_with(saved), is_heard: false)
   play(tab, perfect_presses)
-  expect tab.texts(css(".report dd"))[2..] == ["1,500", "1,600"]
-  expect tab.texts(css(".report dt"))[3] == "Best"
+  expect tab.texts(css(".report dd"))[2..] == ["1,500", max(1500, saved).with_commas()]
+  expect tab.texts(css(".report dt"))[3] == if 1500 > saved { "New best!" } else { "Best" }
 }
 
 test "a descent can be finished when the saved records are damaged and there's no room for more" {
