@@ -161,7 +161,8 @@ test "a descent can be finished when the saved records are damaged and there's n
   tab.set_storage_full(true)
   descend(tab)
   play(tab, perfect_presses)
-  expect tab.texts(css(".report dd"))[..3] == ["5 of 5", "0", "1,500"]
+  expect tab.texts(css(".report dd")) == ["5 of 5", "0", "1,500", "1,500"]
+  expect tab.is_visible("New best!")
 }
 
 test "each flinch is counted and ends the streak, and the third gets the dentist spat out" {

@@ -126,6 +126,5 @@ fn ratchet_notch() -> Int {
 
 fn save_result() {
   (name, score, stars) = (@patient.name, @descent.scorecard.score, @descent.scorecard.stars())
-  @is_new_best = score > best_for(@patient).score
-  @saved.change(it => it.enter(name, score, stars))
+  @is_new_best = @saved.change(it => it.enter(name, score, stars))
 }

@@ -11,11 +11,14 @@ pub Records is Json
 
 pub fn Records.best(self, patient: Str) -> Best { @by_patient.get(patient) else Best {} }
 
-pub fn Records.enter(edit self, patient: Str, score: Size, stars: Stars) {
+// Returns whether the score is a new best.
+pub fn Records.enter(edit self, patient: Str, score: Size, stars: Stars) -> Bool {
+  claim result == (@best(patient).score > old @best(patient).score)
   claim @best(patient).score == max(old @best(patient).score, score)
   claim @best(patient).stars == max(old @best(patient).stars, stars)
   claim every other, best in old @by_patient { other == patient or @best(other) == best }
 
   best = @best(patient)
   @by_patient[patient] = Best { score: max(best.score, score), stars: max(best.stars, stars) }
+  score > best.score
 }
