@@ -35,6 +35,20 @@ test "the rope runs while a key is held, and stops when it's let go" {
   expect not is_rope_running(tab) and tab.is_visible("Hold anywhere, or hold Space")
 }
 
+test "the game runs at the same speed at any frame rate" {
+  set_time_limit(120s)
+  frame = each(100ms, 40ms)
+  tab = open_game()
+  tab.set_frame_rate(1000 / frame.ms())
+  tab.click("Open wide!")
+  tab.key_down("space")
+  while tab.count(css(".prompt")) == 0 { wait(frame) }
+
+  // This is 96 ticks, which leave 18.92 m. The gauge reads the same if the last is still just due.
+  wait(800ms)
+  expect readings(tab)[0] == "18.9 m"
+}
+
 test "the rope runs until the last of the mouse and a key lets go" {
   set_time_limit(120s)
   tab = open_game()

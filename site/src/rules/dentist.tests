@@ -62,6 +62,15 @@ test "a ridge shortens the swing, and whips the dentist up beneath an overhang" 
   expect highest.y.is_near(260.0 + body_radius, 0.5) and highest.x.is_near(98.0, 5.0)
 }
 
+test "nothing goes faster than 11 m a second, so even a hard throw can't pass a thin ledge" {
+  var dentist = hanging([block(-100.0, 300.0, 100.0, 301.0)], 0.0)
+  dentist.throw(vec2(0.0, 9000.0))
+  dentist.run(1)
+  expect dentist.velocity.length().is_near(1100.0, 0.001)
+  dentist.run(30)
+  expect dentist.position().y < 300.0 - body_radius and dentist.velocity.y < 0.0
+}
+
 test "a dentist who lands on a ledge comes to rest on top of it" {
   var dentist = hanging([block(-100.0, 300.0, 100.0, 305.0)], 0.0)
   dentist.run(600)
