@@ -17,6 +17,14 @@ It's written in Stet, whose pages are experimental, and has only been tried in C
     stet prove
     stet release        # writes the site to site/dist
 
+## Open questions
+
+The spec doesn't settle these.
+
+- Should one damaged record cost all of them? If any of the saved text can't be read, every patient's best starts again. The old text is kept under `molar.records.unread`, but the player isn't told.
+- Should a second mouse button keep the rope running? Only the main button starts it, but it runs until all of them are up.
+- Should a phone list every patient's best score? It shows all the stars, but only the chosen patient's score.
+
 ## The rules that it keeps
 
 The rope lives on a grid of whole numbers, a tenth of a millimeter apart. The physics uses floats, and can only propose where the rope's end should go.
@@ -36,20 +44,21 @@ It's also proved that:
 - Flinches are at least two seconds apart, and none is ever taken off the count.
 - A descent ends as spotless just when every cavity is clean, and otherwise as spat out just when the third flinch comes. Nothing changes once it has ended.
 - Each star is given just when it's earned.
-- Entering a result never lowers a best score or its stars.
+- Entering a result never lowers a best score or its stars, and counts as a new best just when it raises the score.
 
 ### Where the proofs stop
 
 - Staying out of the tooth, hopping nothing and staying within the length paid out are checked on every move, and a move that would break one is refused. A droop is checked too, and drawn straight if it fails. The proof is that nothing gets around those checks, so a rope that never moved would pass.
 - A hop is found by counting how often the rope goes around one corner of each solid part. That this count is right is only tested. That one corner can stand for a whole part is argued in rope.stet, and isn't proved.
 - The table's rules bind every method of `Descent`, including any that's added later, except for when the rope runs and what the page is told, which are claimed of `tick` alone. So are the flinches' timing and the endings. None of them stops code from replacing the whole descent, or a plain function in descent.stet from changing one. The compiler checks that a frame doesn't call `Descent.new`, other than through the function that makes the page's first one.
-- No claim says what's painted, and none rules out a panic.
+- A second in these rules is 120 ticks. That the page plays them at that rate is only tested, at two frame rates.
+- No claim says what's painted, and none rules out a panic or says that a descent ends.
 
 ### What's only tested
 
 - The rope starts outside the enamel, catches on each ridge that it sweeps into, and lets go when the dentist swings back past it. Generated play on the five teeth finds no rope inside the enamel, no hop over a bump or a ledge, and no dentist stopped by a refused move.
 - Each patient can be given three stars in one descent.
-- The dentist isn't stranded. From the middle of any edge of the five teeth, holding the button leads on down or ends the descent.
+- The dentist isn't stranded. From the middle of any edge of the five teeth, holding the button leads on down or ends the descent. A dentist who stopped dead on the very point of a bump, to a tenth of a millimeter, would stay there, but no play has been seen to do that.
 - Which cavities and tender spots are touched, the points and streaks, how long a slip lasts, that numbness wears off, and the other three endings. Descents on the five teeth are compared, tick by tick, with a plain model in rules/referee.tests.
 - The carving of the teeth, the physics and the dotted line.
 - The camera keeps the dentist, and the groove to each side, on the screen and clear of the gauges.
