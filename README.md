@@ -61,7 +61,7 @@ It's also proved that:
 - The dentist isn't stranded. From the middle of any edge of the five teeth, holding the button leads on down or ends the descent. A dentist who stopped dead on the very point of a bump, to a tenth of a millimeter, would stay there, but no play has been seen to do that.
 - Which cavities and tender spots are touched, the points and streaks, how long a slip lasts, that numbness wears off, and the other three endings. Descents on the five teeth are compared, tick by tick, with a plain model in rules/referee.tests.
 - The carving of the teeth, the physics and the dotted line.
-- The camera keeps the dentist, and the groove to each side, on the screen and clear of the gauges.
+- The camera pans sideways to keep the dentist, and the groove nearby, on the screen and clear of the gauges.
 - The whole report is in view on sixteen sizes of screen, down to 320 by 568 either way up.
 - The controls, the figures on the page, saving, and a few pixels of the picture. For each patient, the enamel that's painted near the top of the groove is compared with the tooth that the rope is checked against.
 
