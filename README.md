@@ -5,9 +5,12 @@ A one-button game on a 2D canvas. A tiny dentist hangs from a toothpick on top o
 **Hold** the mouse, a finger, Space or ↓ to let the rope run. **Let go** to grip it, which turns the fall into a swing. The rope bends around ledges and bumps, and whips the dentist up to the cavities beneath them. A dotted line shows where letting go would take you.
 
 - The brush reaches 66 cm from the dentist's middle, but not through enamel. A cavity is worth 100. Cleaning each within four seconds of the last multiplies that, by up to five.
-- Coming within 42 cm of a red tender spot makes the giant flinch. That throws the dentist off, ends the streak and lets the rope slip for half a second. The giant is then numb until two seconds after the flinch.
+- Coming within 42 cm of a red tender spot makes the giant flinch. That throws the dentist off, ends the streak and lets the rope slip for one tick short of half a second, which is 59 ticks. The giant is then numb until two seconds after the flinch.
 - A descent ends when the tooth is clean, at the third flinch, at the gum, at the top of a cusp, or four seconds after the rope runs out. If two of those come together, the earlier in that list wins. So the last cavity beats the third flinch, though that flinch still costs a star.
 - There are five patients. The stars are for at least half of the cavities, all of them, and all without a flinch. The browser keeps your best from finished descents.
+- If any of the saved records can't be read, every best starts again, and the player isn't told. The old text is kept under `molar.records.unread`.
+- A phone lists every patient's stars, but only the chosen patient's score.
+- Only the main mouse button starts the rope, but it then runs until every mouse button is up.
 - R starts over, Q goes back to the patients, P pauses for help, and M mutes.
 
 It's written in Stet, whose pages are experimental, and has only been tried in Chromium.
@@ -17,13 +20,15 @@ It's written in Stet, whose pages are experimental, and has only been tried in C
     stet prove
     stet release        # writes the site to site/dist
 
-## Open questions
+## Walk-ins
 
-The spec doesn't settle these.
+Beside the five regular patients, there are walk-ins, numbered 1 to 9,999. They're played, scored and starred by the same rules.
 
-- Should one damaged record cost all of them? If any of the saved text can't be read, every patient's best starts again. The old text is kept under `molar.records.unread`, but the player isn't told.
-- Should a second mouse button keep the rope running? Only the main button starts it, but it runs until all of them are up.
-- Should a phone list every patient's best score? It shows all the stars, but only the chosen patient's score.
+- **Choosing.** The waiting room offers today's, a random one, and any whose number you type. Today's is No. 1 on 1 January 2027, and one more each day by your own calendar. A date outside that range gets the nearer end. Anything but a whole number from 1 to 9,999 gets a message and changes nothing. A number may be written as 9999 or 9,999. Typing never sets off a shortcut.
+- **The tooth.** The number alone decides the tooth and the giant's looks, and no two numbers share a tooth. It has 6 to 10 cavities, 3 to 6 tender spots, at least three ledges, up to five bumps, and 22 to 27 m of rope. No ledge or bump touches another, or strands the dentist. The cavities are at least a meter apart, in both halves of the groove, and at least half are on undersides. Every tender spot is in the groove, and at least two are within 2.5 m of a cavity. Just holding the button earns no star.
+- **Show me,** on a walk-in's report, plays a three-star descent of that tooth by the real rules, and shows when its button is down. It takes at most a minute, and no hold or grip that it completes is under a fifth of a second. Your own button does nothing meanwhile. P pauses it, Q leaves, and R starts your own descent. Nothing is saved.
+- **Records.** Each number keeps its own best score and stars. Only your own finished descents change your records, and only that patient's. The waiting room says how many walk-ins have three stars, if any do. "Next patient" leads to the next number, except after No. 9,999.
+- **Copy link,** on a walk-in's report, copies the page's address with `?walkin=417`. If the browser refuses, the link is shown to copy by hand. It opens the waiting room with that walk-in chosen. A bad number there gets the message, with Old Bramble chosen.
 
 ## The rules that it keeps
 
