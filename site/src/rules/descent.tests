@@ -120,12 +120,16 @@ fn is_stranded_at(seat: Vector, take descent: Descent) -> Bool {
   true
 }
 
-test "wherever the dentist comes to rest, holding the button leads on down or ends the descent" {
-  set_time_limit(120s)
-  descent = Descent(each(Patient.all).plan())
+pub fn expect_no_stranding(plan: Plan) {
+  descent = Descent(plan)
   places = seats(descent.molar)
   expect places.size > 200
   expect places.filter(seat => is_stranded_at(seat, descent)) == []
+}
+
+test "wherever the dentist comes to rest, holding the button leads on down or ends the descent" {
+  set_time_limit(120s)
+  expect_no_stranding(each(Patient.all).plan())
 }
 
 // Plays a tick with the first cavity and a tender spot put these many centimeters to the dentist's
