@@ -1,0 +1,33 @@
+import vectors { vec2 }
+import ./plans
+
+// A tooth with no cavity would be spotless at once, so this has one that's out of reach.
+fn bare(plan: Plan) -> Plan {
+  Plan { ..plan, cavities: [vec2(1200.0, 2800.0)], tender_spots: [] }
+}
+
+test "playing a way's script follows its path, with a meter of rope to spare" {
+  plan = bare(each(plans.zigzag, plans.pearls, plans.icefall))
+  var dice = Dice(each(1, 2)), descent = Descent(plan)
+  way = find_way(plan, edit dice)
+  expect way.undersides.size >= 2
+  for position in way.path {
+    _ = descent.tick(way.script.is_holding(descent.ticks))
+    expect descent.dentist.position() == position
+  }
+
+  expect way.rope_needed == descent.dentist.rope.paid_out + 10_000
+}
+
+test "playing a way's script cleans cavities that are put on its undersides" {
+  plan = bare(each(plans.zigzag, plans.pearls, plans.icefall))
+  var dice = Dice(each(1, 2))
+  way = find_way(plan, edit dice)
+  cavities = way.undersides.map(spot => spot.at + spot.outward)
+  expect way.script.played(Descent(Plan { ..plan, cavities }), 60).ending == :spotless
+}
+
+test "a groove with no overhang has no way worth taking" {
+  var dice = Dice(1)
+  expect find_way(Plan { rope_meters: 27 }, edit dice) == Way {}
+}
