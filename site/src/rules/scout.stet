@@ -1,17 +1,18 @@
 // Finds a way down a bare tooth that swings up beneath its overhangs. The cavities are put along
 // that way afterward, so nobody ever has to search for a way to reach them.
+import vectors { vec2 }
 import ./dentist { Dentist }
 import ./descent { Descent }
 import ./dice { Dice }
 import ./geometry { Vector }
-import ./molar { Plan }
+import ./molar { Ledge, Plan, groove_half_width }
 import ./script { Press, Script, ticks_per_tenth }
 import ./tooth { Surface, Tooth }
 
 // These are in centimeters. A close pass is well within the brush's reach, to allow for a human
 // hand.
 const close_pass = 52.0
-const cavity_spacing = 130.0
+const cavity_spacing = 120.0
 const deepest_visit = 2400.0
 
 // This is a meter, in grains.
@@ -47,7 +48,10 @@ pub fn find_way(plan: Plan, edit dice: Dice) -> Way {
       scout.play_tenth(true)
       if scout.must_stop() { return way }
       if scout.tenths() - let_run_at < shortest_run { continue }
-      if scout.is_falling_below(overhangs) { found = swing_from(scout.dentist, way.undersides) }
+      if scout.is_falling_below(overhangs) {
+        found = swing_from(scout.dentist, plan, way.undersides)
+      }
+
       if found is not none or scout.is_shooting_off(overhangs) { break }
     }
 
@@ -92,12 +96,15 @@ fn Scout.is_shooting_off(self, overhangs: [F64]) -> Bool {
 }
 
 // Grips until the dentist comes close to a new underside, or has risen and begun to drop again.
-fn swing_from(take dentist: Dentist, visited: [Surface]) -> Swing? {
+fn swing_from(take dentist: Dentist, plan: Plan, visited: [Surface]) -> Swing? {
   var scout = Scout { dentist }, has_risen = false
   while scout.tenths() < longest_swing {
     scout.play_tenth(false)
     found = spot_beside(scout.dentist.rope.tooth, scout.dentist.position(), visited)
-    if found is some(spot) and is_underside(spot) { return Swing { scout, underside: spot } }
+    if found is some(spot) and is_tucked_away(spot, plan) {
+      return Swing { scout, underside: spot }
+    }
+
     if has_risen and scout.dentist.velocity.y > 0.0 { return none }
     has_risen = scout.dentist.velocity.y < 0.0
   }
@@ -111,4 +118,16 @@ pub fn spot_beside(tooth: Tooth, position: Vector, others: [Surface]) -> Surface
   if others.all(other => (other.at - spot.at).length() >= cavity_spacing) { spot } else { none }
 }
 
-pub fn is_underside(spot: Surface) -> Bool { spot.outward.y > 0.6 }
+// A dentist who only falls would brush the tip of a ledge, or the flank of a bump.
+pub fn is_tucked_away(spot: Surface, plan: Plan) -> Bool {
+  if plan.bumps.any(bump => (vec2(bump.x, bump.y) - spot.at).length() < bump.radius + 1.0) {
+    return spot.outward.y > 0.9
+  }
+
+  spot.outward.y > 0.6 and plan.ledges.all(ledge => (tip_of(ledge) - spot.at).length() > 80.0)
+}
+
+fn tip_of(ledge: Ledge) -> Vector {
+  x = ledge.reach - groove_half_width
+  vec2(if ledge.side == :left { x } else { -x }, ledge.depth)
+}

@@ -31,3 +31,16 @@ test "a groove with no overhang has no way worth taking" {
   var dice = Dice(1)
   expect find_way(Plan { rope_meters: 27 }, edit dice) == Way {}
 }
+
+test "a cavity is tucked away well beneath a ledge or a bump, and not at its tip or its flank" {
+  tooth = Descent(plans.pearls).molar.tooth
+  (near, is_tucked) = each(
+    (vec2(230.0, 1300.0), true),
+    (vec2(90.0, 1300.0), false),
+    (vec2(230.0, 1050.0), false),
+    (vec2(40.0, 500.0), true),
+    (vec2(90.0, 470.0), false),
+  )
+
+  expect is_tucked_away(try tooth.surface_near(near, 120.0), plans.pearls) == is_tucked
+}
