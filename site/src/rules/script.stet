@@ -35,6 +35,15 @@ pub fn Script.played(self, take descent: Descent, seconds: Int) -> Descent {
   descent
 }
 
+// The same for someone who waits this many ticks, and then just holds the button.
+pub fn just_held(take descent: Descent, wait: Size, seconds: Int) -> Descent {
+  while descent.ending is none and descent.ticks < seconds * ticks_per_second {
+    _ = descent.tick(descent.ticks >= wait)
+  }
+
+  descent
+}
+
 test "a script grips and then holds for each press, and grips from then on" {
   script = Script { presses: [Press { grip: 2, run: 3 }, Press { grip: 4, run: 2 }] }
   for tick in 0..200 {
