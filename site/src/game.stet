@@ -5,7 +5,7 @@ import ./paint/bursts { Burst, burst_seconds }
 import ./rules/dentist { ticks_per_second }
 import ./rules/descent { Descent, anchor }
 import ./rules/geometry { grains_per_centimeter }
-import ./rules/patients { Patient }
+import ./rules/patients { Regular }
 import ./rules/records { Best, Records }
 import ./sound
 
@@ -20,7 +20,7 @@ pub var phase = Phase.choosing
 pub var is_paused = false
 pub live is_playing = @phase == :descending and not @is_paused
 
-pub var patient = Patient.bramble
+pub var patient = Regular.bramble
 pub var descent = first_descent()
 
 // The camera trails the dentist, and looks at this point.
@@ -42,11 +42,11 @@ pub live is_report_fresh = @phase == :reviewing and @seconds_since_ending < ling
 live saved = storage.slot("molar.records", Records {})
 pub var is_new_best = false
 
-fn first_descent() -> Descent { Descent(Patient.bramble.plan()) }
+fn first_descent() -> Descent { Descent(Regular.bramble.plan()) }
 
-pub fn best_for(patient: Patient) -> Best { @saved.value.best(patient.name) }
+pub fn best_for(patient: Regular) -> Best { @saved.value.best(patient.name) }
 
-pub fn choose(patient: Patient) {
+pub fn choose(patient: Regular) {
   @phase = :choosing
   @patient = patient
   @descent = Descent(patient.plan())
@@ -55,7 +55,7 @@ pub fn choose(patient: Patient) {
   @seconds_since_ending = 0.0
 }
 
-pub fn start(patient: Patient) {
+pub fn start(patient: Regular) {
   sound.wake()
   choose(patient)
   @phase = :descending

@@ -3,7 +3,7 @@ import vectors { vec2 }
 import ./player { canvas, descend, open_game, perfect_presses, play }
 import ./rules/blocks { is_inside }
 import ./rules/descent { Descent }
-import ./rules/patients { Patient }
+import ./rules/patients { Regular }
 
 with test_tabs
 
@@ -15,7 +15,7 @@ const sore_red = TestColor { r: 255, g: 61, b: 99, a: 255 }
 const x_ray_green = TestColor { r: 196, g: 240, b: 80, a: 255 }
 
 // In this window a pixel is a centimeter, and the groove's middle is 600 from the left.
-fn open_life_size(patient: Patient = :bramble) -> BrowserTab {
+fn open_life_size(patient: Regular = :bramble) -> BrowserTab {
   tab = open_game()
   tab.click(css(".patients b", text: patient.title))
   descend(tab)
@@ -34,7 +34,7 @@ fn column_has(tab: BrowserTab, x: F64, color: TestColor) -> Bool {
 
 test "the enamel that's painted is the enamel that the rope is checked against" {
   set_time_limit(120s)
-  patient = each(Patient.all)
+  patient = each(Regular.all)
   tab = open_life_size(patient: patient)
   wait(1s)
   descent = Descent(patient.plan())

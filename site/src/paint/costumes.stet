@@ -1,5 +1,5 @@
 // What each giant looks like. Shapes are in meters, with the origin on top of the molar.
-import ../rules/patients { Patient }
+import ../rules/patients { Regular }
 
 pub data Piece { shape: Literal, color: Literal }
 
@@ -14,7 +14,7 @@ pub data Costume {
   on_top: List<Piece>,
 }
 
-pub table costume_of(patient: Patient) -> Costume {
+pub table costume_of(patient: Regular) -> Costume {
   :bramble => bramble
   :brine   => brine
   :granite => granite

@@ -1,5 +1,5 @@
 import ./molar { Bump }
-import ./patients { Patient }
+import ./patients { Regular }
 
 // The first swing passes just over this bump, and nothing ever comes near the far cavity.
 const near_bump = Bump { x: 0.0, y: 172.0, radius: 12.0 }
@@ -129,7 +129,7 @@ pub fn expect_no_stranding(plan: Plan) {
 
 test "wherever the dentist comes to rest, holding the button leads on down or ends the descent" {
   set_time_limit(120s)
-  expect_no_stranding(each(Patient.all).plan())
+  expect_no_stranding(each(Regular.all).plan())
 }
 
 // Plays a tick with the first cavity and a tender spot put these many centimeters to the dentist's

@@ -1,8 +1,8 @@
-// The giants in the waiting room.
+// The giants in the waiting room. The regulars are the five whose teeth are handmade.
 import ./molar { Plan }
 import ./plans
 
-pub table Patient | title: Str        | complaint: Str {
+pub table Regular | title: Str        | complaint: Str {
   bramble         | "Old Bramble"     | "Ate an orchard, trees and all."
   brine           | "Captain Brine"   | "Bit a ship full of molasses."
   granite         | "Granny Granite"  | "Sucks on boulders after dinner."
@@ -10,7 +10,7 @@ pub table Patient | title: Str        | complaint: Str {
   cinder          | "Queen Cinder"    | "Drinks her toffee from the volcano."
 }
 
-pub fn Patient.plan(self) -> Plan {
+pub fn Regular.plan(self) -> Plan {
   match self {
     :bramble => plans.zigzag
     :brine => plans.reefs
@@ -20,4 +20,4 @@ pub fn Patient.plan(self) -> Plan {
   }
 }
 
-pub fn Patient.next(self) -> Patient? { Patient.all.get(Int(self) + 1) }
+pub fn Regular.next(self) -> Regular? { Regular.all.get(Int(self) + 1) }

@@ -20,7 +20,7 @@ fn button_states(presses: [Press]) -> List<Bool> {
 }
 
 // A search over random presses found these. A change to the physics or to a plan needs new ones.
-fn perfect_presses(patient: Patient) -> List<Press> {
+fn perfect_presses(patient: Regular) -> List<Press> {
   match patient {
     :bramble => [(24, 20), (13, 7), (5, 11), (4, 9), (13, 6), (7, 18), (18, 9)]
     :brine => [
@@ -38,18 +38,18 @@ fn perfect_presses(patient: Patient) -> List<Press> {
 }
 
 test "every patient can be given three stars in one descent" {
-  patient = each(Patient.all)
+  patient = each(Regular.all)
   descent = refereed(patient.plan(), button_states(perfect_presses(patient)))
   expect descent.ending == :spotless and descent.scorecard.stars() == 3
 }
 
 test "just holding the button down ends the descent, and earns no star" {
-  descent = refereed(each(Patient.all).plan(), List.filled(30 * ticks_per_second, true))
+  descent = refereed(each(Regular.all).plan(), List.filled(30 * ticks_per_second, true))
   expect descent.ending is not none and descent.scorecard.stars() == 0
 }
 
 test "however the button is pressed, a descent goes as the referee says" (
-  patient: Patient,
+  patient: Regular,
   presses: [Press; 14],
 ) {
   set_time_limit(120s)
@@ -57,7 +57,7 @@ test "however the button is pressed, a descent goes as the referee says" (
 }
 
 // Random play seldom flinches three times, so a search found these too. Each ends with its score.
-const clumsy_descents: List<(Patient, List<Press>, Int)> = [
+const clumsy_descents: List<(Regular, List<Press>, Int)> = [
   (
     :bramble,
     [
@@ -93,11 +93,11 @@ test "a dentist who climbs to the top of a cusp isn't left stranded there" {
   states =
     cusp_taps.flat_map(((grip, run)) => List.filled(grip * 6, false) + List.filled(run * 6, true))
 
-  expect refereed(Patient.bramble.plan(), states).ending == :overboard
+  expect refereed(Regular.bramble.plan(), states).ending == :overboard
 }
 
 test "each patient leads on to the next, and the last to nobody" {
-  expect Patient.all.map(patient => patient.next())
+  expect Regular.all.map(patient => patient.next())
     == [some(:brine), some(:granite), some(:frost), some(:cinder), none]
 }
 
@@ -116,7 +116,7 @@ fn expect_natural_rope(descent: Descent) {
 }
 
 test "however the button is pressed, the rope lies naturally" (
-  patient: Patient,
+  patient: Regular,
   presses: [Press; 14],
 ) {
   set_time_limit(120s)
@@ -142,7 +142,7 @@ fn landmarks(plan: Plan) -> List<Vector> {
   tips + plan.bumps.map(bump => vec2(bump.x, bump.y))
 }
 
-fn expect_no_hops(patient: Patient, presses: [Press]) {
+fn expect_no_hops(patient: Regular, presses: [Press]) {
   var descent = Descent(patient.plan())
   points = landmarks(patient.plan())
   expect points.all(point => is_inside(descent.molar.tooth, point))
@@ -161,12 +161,12 @@ fn expect_no_hops(patient: Patient, presses: [Press]) {
 }
 
 test "the rope never hops a bump or a ledge on the way to three stars" {
-  patient = each(Patient.all)
+  patient = each(Regular.all)
   expect_no_hops(patient, perfect_presses(patient))
 }
 
 test "however the button is pressed, the rope never hops a bump or a ledge" (
-  patient: Patient,
+  patient: Regular,
   presses: [Press; 14],
 ) {
   set_time_limit(120s)

@@ -1,6 +1,6 @@
 // The first screen, on which a patient is chosen.
 import ../game
-import ../rules/patients { Patient }
+import ../rules/patients { Regular }
 import ./stars { StarRow }
 
 pub view Menu() {
@@ -11,7 +11,7 @@ pub view Menu() {
       " to grip it, and whip beneath the overhangs, where the cavities hide."
     </p>
     <div class="patients" role="group" aria-label="Patients">
-      for patient in Patient.all { <PatientRow patient={patient}/> }
+      for patient in Regular.all { <PatientRow patient={patient}/> }
     </div>
     <footer>
       <button class="go" autofocus on.click={game.start(game.patient)}>"Open wide!"</button>
@@ -19,7 +19,7 @@ pub view Menu() {
   </section>
 }
 
-view PatientRow(patient: Patient) {
+view PatientRow(patient: Regular) {
   live best = game.best_for(patient)
 
   <button class="plain" aria-pressed={patient == game.patient} on.click={game.choose(patient)}>
