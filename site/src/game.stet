@@ -5,7 +5,7 @@ import ./paint/bursts { Burst, burst_seconds }
 import ./rules/dentist { ticks_per_second }
 import ./rules/descent { Descent, anchor }
 import ./rules/geometry { grains_per_centimeter }
-import ./rules/patients { Regular }
+import ./rules/patients { Patient, Regular }
 import ./rules/records { Best, Records }
 import ./sound
 
@@ -44,7 +44,7 @@ pub var is_new_best = false
 
 fn first_descent() -> Descent { Descent(Regular.bramble.plan()) }
 
-pub fn best_for(patient: Regular) -> Best { @saved.value.best(patient.name) }
+pub fn best_for(patient: Regular) -> Best { @saved.value.best(:regular(patient)) }
 
 pub fn choose(patient: Regular) {
   @phase = :choosing
@@ -125,6 +125,6 @@ fn ratchet_notch() -> Int {
 }
 
 fn save_result() {
-  (name, score, stars) = (@patient.name, @descent.scorecard.score, @descent.scorecard.stars())
-  @is_new_best = @saved.change(it => it.enter(name, score, stars))
+  (whose, score, stars) = (Patient.regular(@patient), @descent.scorecard.score, @descent.scorecard.stars())
+  @is_new_best = @saved.change(it => it.enter(whose, score, stars))
 }

@@ -1,5 +1,6 @@
 // The giants in the waiting room. The regulars are the five whose teeth are handmade.
 import ./molar { Plan }
+import ./numbers { Number }
 import ./plans
 
 pub table Regular | title: Str        | complaint: Str {
@@ -21,3 +22,19 @@ pub fn Regular.plan(self) -> Plan {
 }
 
 pub fn Regular.next(self) -> Regular? { Regular.all.get(Int(self) + 1) }
+
+pub type Patient = regular(Regular) | walk_in(Number)
+
+pub fn Patient.title(self) -> Text {
+  match self {
+    :regular(regular) => regular.title
+    :walk_in(number) => "Walk-in No. {number.with_commas()}"
+  }
+}
+
+pub fn Patient.next(self) -> Patient? {
+  match self {
+    :regular(regular) => :regular(try regular.next())
+    :walk_in(number) => :walk_in(try Number.of(number + 1))
+  }
+}

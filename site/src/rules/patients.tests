@@ -101,6 +101,13 @@ test "each patient leads on to the next, and the last to nobody" {
     == [some(:brine), some(:granite), some(:frost), some(:cinder), none]
 }
 
+test "each walk-in leads on to the next number, and neither kind of patient to the other" {
+  expect Patient.walk_in(60).next() == :walk_in(61)
+    and Patient.walk_in(9998).next() == :walk_in(9999)
+  expect Patient.regular(:frost).next() == :regular(:cinder)
+  expect Patient.walk_in(9999).next() is none and Patient.regular(:cinder).next() is none
+}
+
 fn expect_natural_rope(descent: Descent) {
   rope = descent.dentist.rope
   sections = rope.sections()
