@@ -1,5 +1,7 @@
 // What each giant looks like. Shapes are in meters, with the origin on top of the molar.
-import ../rules/patients { Regular }
+import ../rules/dice { Dice }
+import ../rules/numbers { Number }
+import ../rules/patients { Patient }
 
 pub data Piece { shape: Literal, color: Literal }
 
@@ -14,12 +16,15 @@ pub data Costume {
   on_top: List<Piece>,
 }
 
-pub table costume_of(patient: Regular) -> Costume {
-  :bramble => bramble
-  :brine   => brine
-  :granite => granite
-  :frost   => frost
-  :cinder  => cinder
+pub fn costume_of(patient: Patient) -> Costume {
+  match patient {
+    :regular(:bramble) => bramble
+    :regular(:brine) => brine
+    :regular(:granite) => granite
+    :regular(:frost) => frost
+    :regular(:cinder) => cinder
+    :walk_in(number) => thrown_together(number)
+  }
 }
 
 fn piece(color: Literal, shape: Literal) -> Piece { Piece { shape, color } }
@@ -34,6 +39,30 @@ const pointed_beard: Literal = """
   L34 150 L14 124 L-8 168 L-34 116 L-62 140 L-84 84 L-112 104 L-122 44 L-142 54 L-146-10Z
   """
 
+const curls: Literal = """
+  M-122-105 Q-146-150-108-172 Q-100-212-56-206 Q-24-232 12-214 Q60-226 80-196 Q130-190 122-150
+  Q140-126 122-105 Q96-130 92-160 Q56-158 38-180 Q0-160-34-180 Q-60-156-92-162 Q-98-128-122-105Z
+  """
+
+const mane: Literal = """
+  M-70 90 Q-170 110-178 30 L-156 40 Q-196-30-180-110 L-162-86 Q-176-170-130-226 L-122-196
+  Q0-270 122-196 L130-226 Q176-170 162-86 L180-110 Q196-30 156 40 L178 30 Q170 110 70 90Z
+  """
+
+const parted_hair: Literal = "M-130-92 C-160-250 160-250 130-92 Q100-170 0-184 Q-100-170-130-92Z"
+const swept_hair: Literal = "M-130-92 C-160-250 160-250 130-92 Q110-166 30-184 Q-90-176-130-92Z"
+const bun: Literal = "M0-272 a48 42 0 1 0 .1 0Z"
+
+const horns: Literal =
+  "M-96-164 Q-190-176-150-276 Q-146-212-72-204Z M96-164 Q190-176 150-276 Q146-212 72-204Z"
+
+const earring = piece("#ffcf4a", "M-140-72 a17 17 0 1 0 .1 0Z M-140-65 a10 10 0 1 1-.1 0Z")
+
+const spectacles = piece(
+  "rgb(210 240 255 / 0.25)",
+  "M-46-150 a33 31 0 1 0 .1 0Z M46-150 a33 31 0 1 0 .1 0Z M-13-122 H13",
+)
+
 const bramble = Costume {
   sky: "#1f4a4a",
   coat: "#8a5a3a",
@@ -45,13 +74,7 @@ const bramble = Costume {
   ],
   beard: piece("#58994a", bushy_beard),
   on_top: [
-    piece(
-      "#58994a",
-      """
-        M-122-105 Q-146-150-108-172 Q-100-212-56-206 Q-24-232 12-214 Q60-226 80-196 Q130-190 122-150
-        Q140-126 122-105 Q96-130 92-160 Q56-158 38-180 Q0-160-34-180 Q-60-156-92-162 Q-98-128-122-105Z
-        """,
-    ),
+    piece("#58994a", curls),
     piece("#ff5d5d", "M20-246 a5 5 0 1 0 .1 0Z M50-252 a5 5 0 1 0 .1 0Z"),
   ],
 }
@@ -61,7 +84,7 @@ const brine = Costume {
   coat: "#a8323e",
   skin: "#7fc4b8",
   brows: "#b8501f",
-  behind: [piece("#ffcf4a", "M-140-72 a17 17 0 1 0 .1 0Z M-140-65 a10 10 0 1 1-.1 0Z")],
+  behind: [earring],
   beard: piece("#dd7232", bushy_beard),
   on_top: [
     piece(
@@ -83,17 +106,8 @@ const granite = Costume {
   coat: "#c46a9c",
   skin: "#aaa4bd",
   brows: "#f1eef7",
-  behind: [
-    piece("#e2b271", "M-84-268 L80-214 L78-206 L-88-260Z"),
-    piece("#dcd7ea", "M0-272 a48 42 0 1 0 .1 0Z"),
-  ],
-  on_top: [
-    piece("#f1eef7", "M-130-92 C-160-250 160-250 130-92 Q100-170 0-184 Q-100-170-130-92Z"),
-    piece(
-      "rgb(210 240 255 / 0.25)",
-      "M-46-150 a33 31 0 1 0 .1 0Z M46-150 a33 31 0 1 0 .1 0Z M-13-122 H13",
-    ),
-  ],
+  behind: [piece("#e2b271", "M-84-268 L80-214 L78-206 L-88-260Z"), piece("#dcd7ea", bun)],
+  on_top: [piece("#f1eef7", parted_hair), spectacles],
 }
 
 const frost = Costume {
@@ -101,12 +115,7 @@ const frost = Costume {
   coat: "#6b5148",
   skin: "#8fb8ec",
   brows: "#f2fbff",
-  behind: [
-    piece(
-      "#fff1d0",
-      "M-96-164 Q-190-176-150-276 Q-146-212-72-204Z M96-164 Q190-176 150-276 Q146-212 72-204Z",
-    ),
-  ],
+  behind: [piece("#fff1d0", horns)],
   beard: piece("#dff3ff", pointed_beard),
   on_top: [
     piece("#8892ad", "M-108-160 C-96-256 96-256 108-160Z"),
@@ -119,17 +128,67 @@ const cinder = Costume {
   coat: "#5b2a86",
   skin: "#dfa8e3",
   brows: "#ffb13b",
-  behind: [
-    piece(
-      "#f2542d",
-      """
-        M-70 90 Q-170 110-178 30 L-156 40 Q-196-30-180-110 L-162-86 Q-176-170-130-226 L-122-196
-        Q0-270 122-196 L130-226 Q176-170 162-86 L180-110 Q196-30 156 40 L178 30 Q170 110 70 90Z
-        """,
-    ),
-  ],
+  behind: [piece("#f2542d", mane)],
   on_top: [
-    piece("#ff8a34", "M-130-92 C-160-250 160-250 130-92 Q110-166 30-184 Q-90-176-130-92Z"),
+    piece("#ff8a34", swept_hair),
     piece("#ffd84a", "M-60-196 L-76-262 L-34-232 L0-278 L34-232 L76-262 L60-196 Q0-210-60-196Z"),
   ],
+}
+
+const skies: List<Literal> = [
+  "#1f4a4a", "#173a5e", "#46305e", "#232f66", "#451a33", "#3d4a1f", "#5a3320",
+]
+
+const coats: List<Literal> = [
+  "#8a5a3a", "#a8323e", "#c46a9c", "#5b2a86", "#2f7f6f", "#d99a2b", "#3b62b5",
+]
+
+const skins: List<Literal> = [
+  "#e9ab7e", "#7fc4b8", "#aaa4bd", "#8fb8ec", "#dfa8e3", "#b9cf72", "#b57a52", "#f2c96b", "#f0968c",
+]
+
+const hair_colors: List<Literal> = [
+  "#58994a", "#dd7232", "#f1eef7", "#4a3a55", "#f7d154", "#c2413b", "#4f7fd6", "#f27fb8",
+]
+
+const woolly_hat: Literal =
+  "M-112-164 C-104-262 104-262 112-164 Q0-206-112-164Z M0-272 a17 17 0 1 0 .1 0Z"
+
+const top_hat: Literal =
+  "M-104-184 Q-104-200-58-202 L-66-276 H66 L58-202 Q104-200 104-184 Q0-196-104-184Z"
+
+// A walk-in's looks are picked by their number.
+fn thrown_together(number: Number) -> Costume {
+  var dice = Dice(number)
+  (hair, coat) = (dice.pick(hair_colors), dice.pick(coats))
+  var costume = Costume {
+    sky: dice.pick(skies),
+    coat,
+    skin: dice.pick(skins),
+    brows: hair,
+    on_top: [piece(hair, dice.pick([curls, parted_hair, swept_hair]))],
+  }
+
+  match dice.roll(1, 6) {
+    1 => costume.behind.push(piece(hair, bun))
+    2 => costume.behind.push(piece("#fff1d0", horns))
+    3 => costume.on_top.push(piece(coat, woolly_hat))
+    4 => costume.on_top.push(piece(coat, top_hat))
+    else => {}
+  }
+
+  match dice.roll(1, 4) {
+    1 => costume.beard = piece(hair, bushy_beard)
+    2 => costume.beard = piece(hair, pointed_beard)
+    3 => costume.behind.push(piece(hair, mane))
+    else => {}
+  }
+
+  if dice.roll(1, 3) == 1 { costume.behind.push(earring) }
+  if dice.roll(1, 4) == 1 { costume.on_top.push(spectacles) }
+  costume
+}
+
+test "walk-ins seldom look alike" {
+  expect Set.of(List.filled_by(365, i => costume_of(:walk_in(i + 1)))).size >= 360
 }
