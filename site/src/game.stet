@@ -125,6 +125,7 @@ fn ratchet_notch() -> Int {
 }
 
 fn save_result() {
-  (whose, score, stars) = (Patient.regular(@patient), @descent.scorecard.score, @descent.scorecard.stars())
+  (whose, score, stars) =
+    (Patient.regular(@patient), @descent.scorecard.score, @descent.scorecard.stars())
   @is_new_best = @saved.change(it => it.enter(whose, score, stars))
 }

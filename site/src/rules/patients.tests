@@ -6,6 +6,7 @@ import ./descent { Descent }
 import ./geometry { Vector }
 import ./molar { groove_half_width }
 import ./referee { refereed }
+import ./walk_in { WalkIn }
 
 // How many tenths of a second to grip the rope for, and then how many to let it run for.
 type Tenths = Int where 0 <= it <= 25
@@ -122,12 +123,8 @@ fn expect_natural_rope(descent: Descent) {
   for i, wrap in rope.route.wraps { expect not wrap.is_undone_by(sections[i + 1].to) }
 }
 
-test "however the button is pressed, the rope lies naturally" (
-  patient: Regular,
-  presses: [Press; 14],
-) {
-  set_time_limit(120s)
-  var descent = Descent(patient.plan())
+fn expect_natural_play(plan: Plan, presses: [Press]) {
+  var descent = Descent(plan)
   for is_holding in button_states(presses) {
     _ = descent.tick(is_holding)
     if descent.ending is not none { break }
@@ -137,6 +134,14 @@ test "however the button is pressed, the rope lies naturally" (
     expect descent.molar.tooth.surface_near(descent.dentist.position(), body_radius / 2.0) is none
     if descent.ticks % 30 == 0 { expect_natural_rope(descent) }
   }
+}
+
+test "however the button is pressed, the rope lies naturally" (
+  patient: Regular,
+  presses: [Press; 14],
+) {
+  set_time_limit(120s)
+  expect_natural_play(patient.plan(), presses)
 }
 
 // A point inside each bump, and inside the tip of each ledge.
@@ -149,9 +154,9 @@ fn landmarks(plan: Plan) -> List<Vector> {
   tips + plan.bumps.map(bump => vec2(bump.x, bump.y))
 }
 
-fn expect_no_hops(patient: Regular, presses: [Press]) {
-  var descent = Descent(patient.plan())
-  points = landmarks(patient.plan())
+fn expect_no_hops(plan: Plan, presses: [Press]) {
+  var descent = Descent(plan)
+  points = landmarks(plan)
   expect points.all(point => is_inside(descent.molar.tooth, point))
   var angles = points.map(point => angle_around(point, descent.dentist.rope.sections()))
   for is_holding in button_states(presses) {
@@ -169,7 +174,7 @@ fn expect_no_hops(patient: Regular, presses: [Press]) {
 
 test "the rope never hops a bump or a ledge on the way to three stars" {
   patient = each(Regular.all)
-  expect_no_hops(patient, perfect_presses(patient))
+  expect_no_hops(patient.plan(), perfect_presses(patient))
 }
 
 test "however the button is pressed, the rope never hops a bump or a ledge" (
@@ -177,5 +182,16 @@ test "however the button is pressed, the rope never hops a bump or a ledge" (
   presses: [Press; 14],
 ) {
   set_time_limit(120s)
-  expect_no_hops(patient, presses)
+  expect_no_hops(patient.plan(), presses)
+}
+
+test "however the button is pressed, a walk-in keeps the rules of the rope and the score" (
+  number: Number,
+  presses: [Press; 14],
+) {
+  set_time_limit(120s)
+  plan = WalkIn(number).plan
+  _ = refereed(plan, button_states(presses))
+  expect_natural_play(plan, presses)
+  expect_no_hops(plan, presses)
 }

@@ -17,6 +17,13 @@ pub const draft_count = 1000
 
 pub type DraftNumber = Int where 0 <= it < draft_count
 
+// Finding a good draft can take seconds, so slow/choose_drafts.stet has done that for each number.
+const drafts_file: [u8] = embed "drafts.txt"
+
+const chosen_drafts: List<DraftNumber> = drafts_file.words()
+  .list()
+  .map(word => { word.parse_digits(10) else panic("drafts.txt is damaged") })
+
 pub type WalkIn { pub readonly plan: Plan, pub readonly demonstration: Script }
   // The demonstration earns three stars by the real rules, and in good time.
   claim @demonstration.played(Descent(@plan), longest_seconds).scorecard.stars() == 3
@@ -25,15 +32,22 @@ pub type WalkIn { pub readonly plan: Plan, pub readonly demonstration: Script }
   claim just_held(Descent(@plan), 0, longest_seconds).scorecard.stars() == 0
   claim has_the_right_parts(@plan) and has_spots_in_place(carve(@plan))
 
+pub fn WalkIn.new(number: Number) -> WalkIn {
+  WalkIn.drafted(number, chosen_drafts[number - 1]) else panic("drafts.txt is out of date")
+}
+
 // It's none if that draft would break a rule.
 pub fn WalkIn.drafted(number: Number, draft: DraftNumber) -> WalkIn? {
-  var dice = Dice(number * draft_count + draft)
-
-  // The styles take turns, so that each day's tooth is unlike the day before's.
-  bare = lay_out(Style.all[number % Style.all.size], edit dice)
+  var dice = dice_for(number, draft)
+  bare = lay_out(style_of(number), edit dice)
   way = find_way(bare, edit dice)
   WalkIn.checked(add_spots(bare, way, edit dice), way.script)
 }
+
+fn dice_for(number: Number, draft: DraftNumber) -> Dice { Dice(number * draft_count + draft) }
+
+// The styles take turns, so that each day's tooth is unlike the day before's.
+fn style_of(number: Number) -> Style { Style.all[number % Style.all.size] }
 
 fn WalkIn.checked(plan: Plan, demonstration: Script) -> WalkIn? {
   if not has_the_right_parts(plan) or not has_spots_in_place(carve(plan)) { return none }
