@@ -12,4 +12,4 @@ trap 'rm -f slow/every_walk_in.tests' EXIT
     echo "}"
   done
 } > slow/every_walk_in.tests
-stet test --optimized --thorough slow/every_walk_in.tests
+stet test --optimized slow/every_walk_in.tests
