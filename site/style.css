@@ -107,6 +107,19 @@ dl, dd { margin: 0 }
 .patients button:hover { background: #f4e8d4 }
 .patients [aria-pressed="true"], .patients [aria-pressed="true"]:hover { border-color: var(--ink); background: #c9f8ec }
 
+.walk-ins { display: grid; gap: 0.4rem; padding-top: 0.5rem; border-top: 2px dashed var(--shade) }
+.walk-ins header { display: flex; align-items: baseline; justify-content: space-between; gap: 0.5rem }
+.walk-ins h2 { margin: 0; color: #0b7a70; font-size: 1rem; font-weight: 800; white-space: nowrap }
+.walk-ins small { color: var(--faded-ink); font-size: 0.8rem; line-height: 1.2 }
+.walk-ins [role="alert"] { color: #b3123a; font-weight: 700 }
+.walk-ins .patients { grid-template-columns: 1fr 1fr }
+.walk-ins .patients button { flex-direction: column; align-items: start; gap: 0 }
+.walk-ins .best { display: flex; align-items: center; gap: 0.4rem }
+.walk-ins form { display: flex; flex-direction: row; gap: 0.4rem }
+.walk-ins form > * { margin: 0; border: 2px solid var(--ink); background: white; color: var(--ink) }
+.walk-ins form button { padding-inline: 0.6rem; font-weight: 800 }
+.walk-ins input { flex: 1; width: 0; font-size: 1rem; user-select: text; -webkit-user-select: text }
+
 .stars, .flinches { display: flex; color: var(--shade) }
 .stars span, .flinches span { display: flex }
 .stars svg, .flinches svg { width: 1em; height: 1em; fill: currentColor; stroke: #bfae9f; stroke-width: 1.5 }

@@ -23,6 +23,7 @@ view Page() {
 }
 
 fn press_key(event: KeyEvent) {
+  if event.in_text_field { return }
   if not button.is_its_key(event) { return commands.press_key(event) }
 
   // A press that's meant for the rope mustn't also work whichever button has the focus.

@@ -101,7 +101,7 @@ test "a perfect descent is scored, reported and saved, and leads on to the next 
   expect readings(tab) == ["24.5 m", "0 of 8", "", "0"]
 
   tab.reload()
-  expect tab.texts(css(".best")) == ["1,500", "", "", "", ""] and tab.count(css(".earned")) == 3
+  expect tab.texts(css(".best")) == ["1,500", "", "", "", "", ""] and tab.count(css(".earned")) == 3
 }
 
 test "holding on to the end uses up the rope, and letting go then doesn't dismiss the report" {
@@ -151,7 +151,8 @@ test "records that another tab saves during a descent aren't lost when it ends" 
   // A small window shows only the chosen patient's score.
   tab.resize(1200, 820)
   tab.reload()
-  expect tab.texts(css(".best")) == ["1,600", "700", "", "", ""] and tab.count(css(".earned")) == 4
+  expect tab.texts(css(".best")) == ["1,600", "700", "", "", "", ""]
+    and tab.count(css(".earned")) == 4
 }
 
 fn records_with(score: Int) -> Text { `{"by_patient":{"bramble":{"score":` + "{score}" + `}}}` }

@@ -5,7 +5,7 @@ import ./paint/bursts { Burst, burst_seconds }
 import ./rules/dentist { ticks_per_second }
 import ./rules/descent { Descent, anchor }
 import ./rules/geometry { grains_per_centimeter }
-import ./rules/patients { Patient, Regular }
+import ./rules/patients { Chart, Patient, Regular }
 import ./rules/records { Best, Records }
 import ./sound
 
@@ -20,7 +20,8 @@ pub var phase = Phase.choosing
 pub var is_paused = false
 pub live is_playing = @phase == :descending and not @is_paused
 
-pub var patient = Regular.bramble
+pub var patient = Patient.regular(:bramble)
+var chart = Chart { plan: Regular.bramble.plan() }
 pub var descent = first_descent()
 
 // The camera trails the dentist, and looks at this point.
@@ -40,22 +41,24 @@ var seconds_since_ending = 0.0
 pub live is_report_fresh = @phase == :reviewing and @seconds_since_ending < linger_seconds + 0.8
 
 live saved = storage.slot("molar.records", Records {})
+pub live three_star_walk_ins = @saved.value.three_star_walk_ins()
 pub var is_new_best = false
 
 fn first_descent() -> Descent { Descent(Regular.bramble.plan()) }
 
-pub fn best_for(patient: Regular) -> Best { @saved.value.best(:regular(patient)) }
+pub fn best_for(patient: Patient) -> Best { @saved.value.best(patient) }
 
-pub fn choose(patient: Regular) {
+pub fn choose(patient: Patient) {
+  if patient != @patient { @chart = patient.chart() }
   @phase = :choosing
   @patient = patient
-  @descent = Descent(patient.plan())
+  @descent = Descent(@chart.plan)
   @recent = []
   @ticks_due = 0.0
   @seconds_since_ending = 0.0
 }
 
-pub fn start(patient: Regular) {
+pub fn start(patient: Patient) {
   sound.wake()
   choose(patient)
   @phase = :descending
@@ -125,7 +128,6 @@ fn ratchet_notch() -> Int {
 }
 
 fn save_result() {
-  (whose, score, stars) =
-    (Patient.regular(@patient), @descent.scorecard.score, @descent.scorecard.stars())
+  (whose, score, stars) = (@patient, @descent.scorecard.score, @descent.scorecard.stars())
   @is_new_best = @saved.change(it => it.enter(whose, score, stars))
 }

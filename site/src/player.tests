@@ -1,11 +1,13 @@
 // The steps that the page's tests share.
-import test_tabs { BrowserTab, css, open_tab, wait }
+import test_tabs { BrowserTab, becomes_true, css, open_tab, wait }
+import ./rules/numbers { Number }
+import ./rules/walk_in { WalkIn }
 
 pub const canvas = css(".stage")
 
 // A small window and ten frames a second keep these tests quick. A frame is then twelve ticks.
-pub fn open_game() -> BrowserTab {
-  tab = open_tab("/")
+pub fn open_game(address: Str = "/", browser: Str = "tab") -> BrowserTab {
+  tab = open_tab(address, browser: browser)
   tab.resize(800, 410)
   tab.set_frame_rate(10)
   tab
@@ -38,4 +40,26 @@ pub fn is_rope_running(tab: BrowserTab) -> Bool {
   before = readings(tab)[0]
   wait(600ms)
   readings(tab)[0] != before
+}
+
+pub fn enter_number(tab: BrowserTab, text: Str) {
+  tab.type("Walk-in number", text)
+  tab.press("enter")
+}
+
+pub fn chosen(tab: BrowserTab) -> List<Text> { tab.texts(css(`.patients [aria-pressed="true"] b`)) }
+
+pub fn demonstrated_presses(number: Number) -> List<(Int, Int)> {
+  WalkIn(number).demonstration.presses.map(press => (Int(press.grip), Int(press.run)))
+}
+
+// Returns once the report takes clicks.
+pub fn wait_for_report(tab: BrowserTab) {
+  expect becomes_true(60s, () => tab.count(css(".report:not(.fresh)")) == 1)
+}
+
+pub fn hold_to_the_end(tab: BrowserTab) {
+  tab.key_down("space")
+  wait_for_report(tab)
+  tab.key_up("space")
 }

@@ -19,7 +19,7 @@ pub fn paint(pen: Pen, screen: Vector, seconds: F64) {
   pen.save()
   aim(pen, screen)
   if game.closeness < 1.0 {
-    giant.paint_face(pen, costume_of(:regular(game.patient)), mood(), seconds)
+    giant.paint_face(pen, costume_of(game.patient), mood(), seconds)
   }
 
   giant.paint_mouth(pen, seconds)
@@ -69,7 +69,7 @@ fn paint_insets(pen: Pen, screen: Vector, outline: Path2D, seconds: F64) {
   inset = 50.0 * scale + 12.0
   base = screen.y - 12.0 + (1.0 - game.closeness) * 800.0 * scale
   placed(pen, vec2(inset, base), 0.0, scale, () => {
-    insets.paint_portrait(pen, costume_of(:regular(game.patient)), mood(), seconds)
+    insets.paint_portrait(pen, costume_of(game.patient), mood(), seconds)
   })
 
   placed(pen, vec2(screen.x - inset, base), 0.0, scale, () => {

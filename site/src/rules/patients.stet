@@ -2,6 +2,8 @@
 import ./molar { Plan }
 import ./numbers { Number }
 import ./plans
+import ./script { Script }
+import ./walk_in { WalkIn }
 
 pub table Regular | title: Str        | complaint: Str {
   bramble         | "Old Bramble"     | "Ate an orchard, trees and all."
@@ -24,6 +26,20 @@ pub fn Regular.plan(self) -> Plan {
 pub fn Regular.next(self) -> Regular? { Regular.all.get(Int(self) + 1) }
 
 pub type Patient = regular(Regular) | walk_in(Number)
+
+// Only a walk-in comes with a demonstration.
+pub data Chart { plan: Plan, demonstration: Script? = none }
+
+// A walk-in's takes a moment to make, so keep it while they're the patient.
+pub fn Patient.chart(self) -> Chart {
+  match self {
+    :regular(regular) => Chart { plan: regular.plan() }
+    :walk_in(number) => {
+      walk_in = WalkIn(number)
+      Chart { plan: walk_in.plan, demonstration: walk_in.demonstration }
+    }
+  }
+}
 
 pub fn Patient.title(self) -> Text {
   match self {

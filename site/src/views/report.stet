@@ -24,7 +24,7 @@ pub view Report() {
 
   <section class="clipboard report" class.fresh={game.is_report_fresh}>
     if game.descent.ending is some(ending) {
-      <h1><small>"{game.patient.title} "</small>{headline(ending)}</h1>
+      <h1><small>"{game.patient.title()} "</small>{headline(ending)}</h1>
     }
     <StarRow count={@card.stars()}/>
     <p>{advice(@card.stars())}</p>
