@@ -230,8 +230,53 @@ dl, dd { margin: 0 }
   }
 }
 
-@media (max-height: 460px) {
-  .clipboard:not(.report) p { display: none }
+/* The waiting room shows every patient and the walk-ins at once, even if it covers some of the giant. */
+@media (orientation: landscape) {
+  .menu {
+    --width: min(clamp(20.5rem, 42%, 28rem), 100% - 1.5rem);
+    right: min(56%, 100% - var(--width) - 0.75rem);
+    width: var(--width);
+  }
+}
+
+@media (orientation: portrait) {
+  .menu { max-height: calc(100% - 7.5rem) }
+}
+
+@media (max-height: 790px), (max-width: 1000px) and (max-height: 860px) {
+  .menu { gap: 0.4rem; padding: 0.8rem 1rem 0 }
+  .menu h1 { font-size: 1.6rem }
+  .menu p { font-size: 0.88rem }
+  .menu footer { padding: 0.1rem 0 0.9rem }
+  .menu .patients button { padding-block: 0.15rem }
+}
+
+@media (max-height: 640px), (max-width: 1000px) and (max-height: 790px) {
+  .menu { padding-inline: 0.7rem }
+  .menu h1 { font-size: 1.25rem }
+  .menu h1 small { display: inline; font-size: 0.75em }
+  .menu footer .go { min-height: 2.6rem }
+  .menu .patients { grid-template-columns: 1fr 1fr; gap: 0 }
+  .menu .patients button { flex-direction: column; align-items: start; gap: 0; padding-inline: 0.3rem; font-size: 0.8rem; line-height: 1.2 }
+  .menu .patients b + small { display: none }
+  .menu .best { display: flex; align-items: center; gap: 0.3rem; font-size: 1rem }
+  .menu .best small { line-height: 1 }
+  .walk-ins { gap: 0.25rem; padding-top: 0.25rem }
+  .walk-ins h2 { font-size: 0.88rem }
+  .walk-ins form button { padding-inline: 0.35rem; font-size: 0.8rem }
+  .walk-ins input { padding-inline: 0.4rem }
+  .walk-ins header small, .walk-ins [role="alert"] { font-size: 0.72rem }
+}
+
+@media (max-height: 520px), (orientation: portrait) and (max-height: 660px) {
+  .menu p { display: none }
+}
+
+@media (orientation: landscape) and (max-height: 460px) {
+  .menu { --width: min(23rem, 100% - 1.5rem); gap: 0.25rem; max-height: calc(100% - 0.75rem); padding-top: 0.5rem }
+  .menu > .patients { grid-template-columns: repeat(3, 1fr) }
+  .menu > .patients button { font-size: 0.72rem }
+  .menu footer { padding-bottom: 0.7rem }
 }
 
 @media (max-width: 900px), (max-height: 460px) {

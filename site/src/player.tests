@@ -5,6 +5,12 @@ import ./rules/walk_in { WalkIn }
 
 pub const canvas = css(".stage")
 
+// Phones with and without the browser's bars, both ways up, and then some windows.
+pub const screens: List<(Int, Int)> = [
+  (320, 568), (360, 640), (375, 553), (390, 664), (568, 320), (640, 360), (667, 331), (667, 375),
+  (844, 340), (844, 390), (915, 360), (600, 600), (640, 600), (700, 470), (800, 570), (1280, 800),
+]
+
 // A small window and ten frames a second keep these tests quick. A frame is then twelve ticks.
 pub fn open_game(address: Str = "/", browser: Str = "tab") -> BrowserTab {
   tab = open_tab(address, browser: browser)

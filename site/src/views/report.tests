@@ -1,13 +1,7 @@
 import test_tabs { BrowserTab, becomes_true, css, wait }
-import ../player { descend, open_game, perfect_presses, play }
+import ../player { descend, open_game, perfect_presses, play, screens }
 
 with test_tabs
-
-// Phones with and without the browser's bars, both ways up, and then some windows.
-const screens: List<(Int, Int)> = [
-  (320, 568), (360, 640), (375, 553), (390, 664), (568, 320), (640, 360), (667, 331), (667, 375),
-  (844, 340), (844, 390), (915, 360), (600, 600), (640, 600), (700, 470), (800, 570), (1280, 800),
-]
 
 // The screens on which some of the report is covered, cut off or has to be scrolled to.
 fn cramped_screens(tab: BrowserTab) -> List<(Int, Int)> {
