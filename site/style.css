@@ -127,14 +127,19 @@ dl, dd { margin: 0 }
 
 .report.fresh { pointer-events: none }
 .report { text-align: center }
-.report .stars { justify-content: center; gap: 0.3rem; font-size: 3.6rem }
+.report .stars { justify-content: center }
+.report dd .stars { font-size: 0.8rem }
+.verdict { display: flex; align-items: center; justify-content: center; gap: 0.4rem }
+.verdict .stars { gap: 0.3rem; font-size: 3.6rem }
+.verdict button { flex: 1; min-height: 2.2rem; padding: 0 0.2rem; border: 2px solid var(--ink); background: var(--mint); color: var(--ink); font-size: 0.8rem; font-weight: 800; line-height: 1.1; white-space: normal }
+.verdict button:hover { filter: brightness(0.96) }
 .report dl { display: flex; justify-content: space-around; padding: 0.7rem 0; border-block: 2px dashed var(--shade) }
 .record dt, .record dd { color: #0b7a70 }
 
 /* During a descent. Presses go through these to the canvas, and `close_shot` in camera.stet keeps
    the dentist clear of the gauges. */
 
-.gauges, .prompt {
+.gauges, .prompt, .demonstration {
   position: absolute;
   background: var(--ink);
   color: var(--paper);
@@ -160,7 +165,7 @@ dl, dd { margin: 0 }
 .flinches .spent svg { fill: var(--sore); stroke: var(--paper) }
 .streak { margin-left: 0.4em; padding: 0 0.45em; border-radius: 1em; background: var(--mint); color: var(--ink) }
 
-.prompt {
+.prompt, .demonstration {
   bottom: 1.2rem;
   left: 50%;
   translate: -50%;
@@ -172,6 +177,7 @@ dl, dd { margin: 0 }
   white-space: nowrap;
 }
 
+.demonstration { bottom: 4.3rem; padding: 0.2rem 0.9rem; background: var(--mint); color: var(--ink) }
 .prompt.held { background: var(--rope); color: var(--ink) }
 
 /* The toolbar, and the help that it opens. */
@@ -202,7 +208,7 @@ dl, dd { margin: 0 }
   .clipboard footer { padding-bottom: 1rem }
   .patients button { padding-block: 0.25rem }
   .patients button:not([aria-pressed="true"]) small { display: none }
-  .report .stars { font-size: 2.4rem }
+  .verdict .stars { font-size: 2.4rem }
   .gauges dd { font-size: 1.05rem }
 }
 
@@ -285,7 +291,7 @@ dl, dd { margin: 0 }
 
 /* On a small phone the report's buttons share one row, or they'd cover its figures. */
 @media (max-height: 460px), (orientation: portrait) and (max-height: 660px), (max-width: 350px) {
-  .report .stars { font-size: 2rem }
+  .verdict .stars { font-size: 2rem }
   .report dl { padding-block: 0.35rem }
   .report footer { gap: 0.4rem }
 

@@ -4,10 +4,14 @@ import ./commands
 import ./views/help { Help }
 import ./views/toolbar { Toolbar }
 import ./game
+import ./rules/records { Records }
 import ./stage { Stage }
 import ./views/gauges { Gauges }
 import ./views/menu { Menu }
 import ./views/report { Report }
+
+// Nothing gets into the records but what `save_result` puts there.
+claim never uses Records.enter except [game.save_result]
 
 view Page() {
   <main class="light" on.keydown={press_key(event)} on.keyup={release_key(event)}>

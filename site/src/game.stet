@@ -5,6 +5,7 @@ import ./paint/bursts { Burst, burst_seconds }
 import ./rules/dentist { ticks_per_second }
 import ./rules/descent { Descent, anchor }
 import ./rules/geometry { grains_per_centimeter }
+import ./rules/hand { Hand }
 import ./rules/patients { Chart, Patient, Regular }
 import ./rules/records { Best, Records }
 import ./sound
@@ -23,6 +24,9 @@ pub live is_playing = @phase == :descending and not @is_paused
 pub var patient = Patient.regular(:bramble)
 var chart = Chart { plan: Regular.bramble.plan() }
 pub var descent = first_descent()
+
+var hand = Hand.player
+pub live is_demonstration = @hand is :demonstration(_)
 
 // The camera trails the dentist, and looks at this point.
 pub var focus = anchor
@@ -53,6 +57,8 @@ pub fn choose(patient: Patient) {
   @phase = :choosing
   @patient = patient
   @descent = Descent(@chart.plan)
+  @hand = :player
+  @is_new_best = false
   @recent = []
   @ticks_due = 0.0
   @seconds_since_ending = 0.0
@@ -63,6 +69,14 @@ pub fn start(patient: Patient) {
   choose(patient)
   @phase = :descending
 }
+
+pub fn demonstrate() {
+  script = @chart.demonstration else return
+  start(@patient)
+  @hand = :demonstration(script)
+}
+
+pub fn is_button_down() -> Bool { @hand.is_holding(@descent.ticks, button.is_held) }
 
 pub fn pause() { @is_paused = true }
 pub fn resume() { @is_paused = false }
@@ -113,7 +127,7 @@ fn play(seconds: F64) {
 
 fn tick() {
   (hold, notch) = (@descent.dentist.hold, ratchet_notch())
-  for event in @descent.tick(button.is_held) {
+  for event in @descent.tick(is_button_down()) {
     @recent.push(Burst { event })
     sound.announce(event)
   }
@@ -128,6 +142,7 @@ fn ratchet_notch() -> Int {
 }
 
 fn save_result() {
-  (whose, score, stars) = (@patient, @descent.scorecard.score, @descent.scorecard.stars())
-  @is_new_best = @saved.change(it => it.enter(whose, score, stars))
+  earned = @hand.earned(@descent) else return
+  whose = @patient
+  @is_new_best = @saved.change(it => it.enter(whose, earned.score, earned.stars))
 }

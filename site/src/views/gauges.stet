@@ -1,6 +1,5 @@
 // What's shown over the picture during a descent.
 import icons { Icon }
-import ../button
 import ../game
 import ../rules/descent { flinch_limit }
 import ../rules/geometry { to_centimeters }
@@ -30,8 +29,9 @@ pub view Gauges() {
       <dd>{@card.score.with_commas()}</dd>
     </div>
   </dl>
+  if game.is_demonstration { <p class="demonstration" role="status">"Demonstration"</p> }
   if prompt() is some(words) {
-    <p class="prompt" class.held={button.is_held}>{words}</p>
+    <p class="prompt" class.held={game.is_button_down()}>{words}</p>
   }
 }
 
@@ -46,5 +46,6 @@ view Flinches(count: Int) {
 fn prompt() -> Str? {
   if game.descent.ending is not none or game.closeness < 1.0 { return none }
   if game.descent.dentist.rope.spare() == 0 { return "Out of rope. Last swing!" }
-  if button.is_held { "Let go to swing" } else { "Hold anywhere, or hold Space" }
+  if game.is_demonstration { return if game.is_button_down() { "Button down" } else { "Button up" } }
+  if game.is_button_down() { "Let go to swing" } else { "Hold anywhere, or hold Space" }
 }

@@ -21,13 +21,22 @@ table advice(stars: Stars) -> Str {
 
 pub view Report() {
   live card = game.descent.scorecard
+  live best = game.best_for(game.patient)
+  live is_walk_in = game.patient is :walk_in(_)
 
   <section class="clipboard report" class.fresh={game.is_report_fresh}>
     if game.descent.ending is some(ending) {
       <h1><small>"{game.patient.title()} "</small>{headline(ending)}</h1>
     }
-    <StarRow count={@card.stars()}/>
-    <p>{advice(@card.stars())}</p>
+    <div class="verdict">
+      if @is_walk_in { <button on.click={game.demonstrate()}>"Show me"</button> }
+      <StarRow count={@card.stars()}/>
+    </div>
+    if game.is_demonstration {
+      <p>"That was a demonstration, so nothing was saved."</p>
+    } else {
+      <p>{advice(@card.stars())}</p>
+    }
     <dl>
       <div><dt>"Cleaned"</dt><dd>"{@card.cleanings.size} of {@card.cavity_count}"</dd></div>
       <div><dt>"Flinches"</dt><dd>{@card.flinches}</dd></div>
@@ -36,7 +45,10 @@ pub view Report() {
         <dt>
           if game.is_new_best { "New best!" } else { "Best" }
         </dt>
-        <dd>{game.best_for(game.patient).score.with_commas()}</dd>
+        <dd>
+          {@best.score.with_commas()}
+          if @is_walk_in { <StarRow count={@best.stars}/> }
+        </dd>
       </div>
     </dl>
     <footer>

@@ -1,0 +1,29 @@
+// Whose hand is on the button for a descent, and what follows from that.
+import ./descent { Descent }
+import ./records { Best }
+import ./script { Script }
+
+pub type Hand = player | demonstration(Script)
+
+pub fn Hand.is_holding(self, ticks: Size, is_player_holding: Bool) -> Bool {
+  // The player's button does nothing during a demonstration, and is all that counts otherwise.
+  claim if self is :demonstration(script) { result == script.is_holding(ticks) }
+  claim if self is :player { result == is_player_holding }
+
+  match self {
+    :player => is_player_holding
+    :demonstration(script) => script.is_holding(ticks)
+  }
+}
+
+// What there is to enter in the records.
+pub fn Hand.earned(self, descent: Descent) -> Best? {
+  // Only the player's own finished descents count, and for just what's on their scorecard.
+  claim (result is not none) == (self is :player and descent.ending is not none)
+  claim if result is some(earned) {
+    earned.score == descent.scorecard.score and earned.stars == descent.scorecard.stars()
+  }
+
+  if self is not :player or descent.ending is none { return none }
+  Best { score: descent.scorecard.score, stars: descent.scorecard.stars() }
+}
