@@ -134,6 +134,8 @@ dl, dd { margin: 0 }
 .verdict button { flex: 1; min-height: 2.2rem; padding: 0 0.2rem; border: 2px solid var(--ink); background: var(--mint); color: var(--ink); font-size: 0.8rem; font-weight: 800; line-height: 1.1; white-space: normal }
 .verdict button:hover { filter: brightness(0.96) }
 .report dl { display: flex; justify-content: space-around; padding: 0.7rem 0; border-block: 2px dashed var(--shade) }
+.report label { gap: 0; font-size: 0.75rem; line-height: 1.2 }
+.report input { height: 1.7rem; min-height: 0; padding: 0 0.4rem; background: white; color: var(--ink); font-size: 0.8rem; text-align: center; user-select: text; -webkit-user-select: text }
 .record dt, .record dd { color: #0b7a70 }
 
 /* During a descent. Presses go through these to the canvas, and `close_shot` in camera.stet keeps
@@ -303,6 +305,14 @@ dl, dd { margin: 0 }
     line-height: 1.1;
     white-space: normal;
   }
+}
+
+/* A walk-in's report has more on it, and has to fit wherever a regular's does. */
+.walk-in .verdict .stars { font-size: clamp(2rem, min(4vw, 7vh), 3.6rem) }
+
+@media (orientation: portrait), (max-height: 560px) {
+  .report.walk-in { gap: 0.35rem; padding-top: 0.6rem }
+  .report.walk-in footer { padding-bottom: 0.7rem }
 }
 
 @media (prefers-reduced-motion: reduce) {

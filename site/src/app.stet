@@ -1,6 +1,7 @@
 // A game in which a tiny dentist swings down a giant's tooth on a rope.
 import ./button
 import ./commands
+import ./copier { BrowserCopier, Copier }
 import ./views/help { Help }
 import ./views/toolbar { Toolbar }
 import ./game
@@ -9,6 +10,8 @@ import ./stage { Stage }
 import ./views/gauges { Gauges }
 import ./views/menu { Menu }
 import ./views/report { Report }
+
+with Copier = BrowserCopier {}
 
 // Nothing gets into the records but what `save_result` puts there.
 claim never uses Records.enter except [game.save_result]

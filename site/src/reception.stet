@@ -1,5 +1,7 @@
-// How a patient is picked in the waiting room: from the list, by the date, by chance or by number.
+// How a patient is picked in the waiting room: from the list, by date, chance, number or link.
+import browser
 import locale
+import router
 import ./game
 import ./rules/numbers { Number, last_number, number_of_the_day, parse_number }
 import ./rules/patients { Patient }
@@ -22,6 +24,14 @@ task watch_the_date {
     @todays_number = number_for_today()
     await sleep(1s)
   }
+}
+
+pub fn link_to(number: Number) -> Text {
+  "{window.location.origin}{window.location.pathname}?walkin={number}"
+}
+
+task follow_link {
+  if router.query("walkin") is some(text) { ask_for(text) }
 }
 
 pub fn set_typed(text: Str) {

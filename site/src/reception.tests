@@ -1,7 +1,10 @@
 import clock { FakeClock }
-import test_tabs { BrowserTab, css, open_blank_tab, role, wait }
+import test_tabs { BrowserTab, TestColor, css, open_blank_tab, role, wait }
 import time
-import ./player { chosen, descend, enter_number, hold_to_the_end, open_game, readings }
+import ./player {
+  demonstrated_presses, play, canvas, chosen, descend, enter_number, hold_to_the_end, open_game,
+  readings,
+}
 
 with test_tabs
 
@@ -154,4 +157,54 @@ test "nobody comes after No. 9,999 or Queen Cinder" {
   descend(tab)
   hold_to_the_end(tab)
   expect tab.texts(css(".report footer button")) == ["Go again", "Waiting room"]
+}
+
+test "a link opens the waiting room with its walk-in chosen, or else gets the message" {
+  set_time_limit(120s)
+  tab = open_game()
+  for (text, label) in [("1", "No. 1"), ("9999", "No. 9,999")] {
+    tab.visit("/?walkin={text}")
+    expect chosen(tab) == [label] and tab.count(role(:alert)) == 0
+  }
+
+  for text in ["10000", "0", "-3", "4.5", "prm", "", "%ff"] {
+    tab.visit("/?walkin={text}")
+    expect chosen(tab) == ["Old Bramble"] and tab.texts(role(:alert)) == [refusal]
+  }
+}
+
+// What a descent of No. 417 comes to, with the first few of its presses and then just holding.
+fn middling_descent(tab: BrowserTab) -> List<Text> {
+  descend(tab)
+  play(tab, demonstrated_presses(417)[..5])
+  hold_to_the_end(tab)
+  tab.texts(css(".report dd"))
+}
+
+// The giant's hair, skin and coat.
+fn looks(tab: BrowserTab) -> List<TestColor> {
+  wait(200ms)
+  [(580.0, 85.0), (580.0, 175.0), (420.0, 390.0)].map(((x, y)) => tab.color_at(canvas, x, y))
+}
+
+test "a copied link gives a friend's phone the same giant and the same tooth, a week later" {
+  set_time_limit(120s)
+  tab = open_game(address: "/?walkin=5&from=home#top")
+  other_giant = looks(tab)
+  enter_number(tab, "417")
+  giant = looks(tab)
+  figures = middling_descent(tab)
+  expect giant != other_giant and figures[2] != "0"
+  tab.click("Copy link")
+  link = try tab.copied()
+  expect link.starts_with("http") and link.ends_with("/?walkin=417")
+  expect tab.has_text(css(".report"), "Link copied.")
+  tab.close()
+
+  wait(24h * 7)
+  phone = open_game(address: link[try link.find_last('/')..], browser: "phone")
+  expect chosen(phone) == ["No. 417"] and phone.count(css(".earned")) == 0
+  expect today(phone) == "Today: No. 67" and looks(phone) == giant
+  phone.resize(390, 664)
+  expect middling_descent(phone) == figures
 }

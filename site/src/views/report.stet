@@ -1,6 +1,10 @@
 // How a descent went, and where to go next.
+import browser
+import ../copier { Copier }
 import ../game
+import ../reception
 import ../rules/descent { Ending }
+import ../rules/numbers { Number }
 import ../rules/scorecard { Stars }
 import ./stars { StarRow }
 
@@ -19,24 +23,49 @@ table advice(stars: Stars) -> Str {
   3 => "Every cavity is clean, and it didn’t hurt a bit."
 }
 
+type Sharing = unasked | copied | refused(link: Text)
+
 pub view Report() {
+  var sharing = Sharing.unasked
   live card = game.descent.scorecard
   live best = game.best_for(game.patient)
   live is_walk_in = game.patient is :walk_in(_)
 
-  <section class="clipboard report" class.fresh={game.is_report_fresh}>
+  action copy_link(number: Number) {
+    skip if running
+
+    link = reception.link_to(number)
+    @sharing = if await Copier.put(link) == :copied { :copied } else { :refused(link) }
+  }
+
+  <section class="clipboard report" class.walk-in={@is_walk_in} class.fresh={game.is_report_fresh}>
     if game.descent.ending is some(ending) {
-      <h1><small>"{game.patient.title()} "</small>{headline(ending)}</h1>
+      <h1>
+        <small>
+          "{game.patient.title()}{if game.is_demonstration { ": demonstration" } else { "" }} "
+        </small>
+        {headline(ending)}
+      </h1>
     }
     <div class="verdict">
       if @is_walk_in { <button on.click={game.demonstrate()}>"Show me"</button> }
       <StarRow count={@card.stars()}/>
+      if game.patient is :walk_in(number) {
+        <button on.click={copy_link(number)}>"Copy link"</button>
+      }
     </div>
-    if game.is_demonstration {
-      <p>"That was a demonstration, so nothing was saved."</p>
-    } else {
-      <p>{advice(@card.stars())}</p>
-    }
+    // The news of the link takes the advice's place, since a small phone has no room for both.
+    <p role="status">
+      match @sharing {
+        :unasked if game.is_demonstration => "That was a demonstration, so nothing was saved."
+        :unasked => "{advice(@card.stars())}"
+        :copied => "Link copied. Send it to a friend, and they’ll get the same tooth."
+        :refused(link) => <label>
+          "Copy this link by hand:"
+          <input readonly autofocus value={link} on.mount={element.select()}/>
+        </label>
+      }
+    </p>
     <dl>
       <div><dt>"Cleaned"</dt><dd>"{@card.cleanings.size} of {@card.cavity_count}"</dd></div>
       <div><dt>"Flinches"</dt><dd>{@card.flinches}</dd></div>
