@@ -53,3 +53,12 @@ test "clicking about at random breaks nothing" {
   set_time_limit(120s)
   open_game().run_random_steps(40)
 }
+
+test "the help explains walk-ins" {
+  set_time_limit(120s)
+  tab = open_game()
+  tab.press("p")
+  for words in ["Walk-ins are numbered 1 to 9,999", "Show me", "Copy link"] {
+    expect tab.has_text(css(".help"), words)
+  }
+}

@@ -4,6 +4,7 @@ import widgets/shortcuts
 import ../commands
 import ../game
 import ../rules/descent { flinch_limit }
+import ../rules/numbers { last_number }
 import ../rules/scorecard { cavity_points, longest_streak, streak_seconds }
 
 pub view Help() {
@@ -28,6 +29,14 @@ pub view Help() {
         <b>"A tender spot"</b>
         " makes the giant flinch, which shakes rope loose and ends your streak. "
         "After {flinch_limit} flinches, you’re spat out."
+      </li>
+      <li>
+        <b>"Walk-ins"</b>" are numbered 1 to {last_number.with_commas()}, and each has a tooth of "
+        "their own. In the waiting room, take today’s or a random one, or type a number."
+      </li>
+      <li>
+        <b>"Show me"</b>", on a walk-in’s report, plays a three-star descent of that tooth, and "
+        "saves nothing. "<b>"Copy link"</b>" lets you send the same tooth to a friend."
       </li>
     </ul>
     <shortcuts.Sheet commands={commands.all}/>
