@@ -312,7 +312,12 @@ dl, dd { margin: 0 }
 
 @media (orientation: portrait), (max-height: 560px) {
   .report.walk-in { gap: 0.35rem; padding-top: 0.6rem }
+  .report.walk-in h1 { font-size: 1.6rem }
   .report.walk-in footer { padding-bottom: 0.7rem }
+}
+
+@media (orientation: landscape) {
+  .report.walk-in { max-height: calc(100% - 0.75rem) }
 }
 
 @media (prefers-reduced-motion: reduce) {
