@@ -13,7 +13,7 @@ import ./views/report { Report }
 
 with Copier = BrowserCopier {}
 
-// Nothing gets into the records but what `save_result` puts there.
+// Results are entered in just one place, which first asks whether the descent counts.
 claim never uses Records.enter except [game.save_result]
 
 view Page() {

@@ -5,7 +5,8 @@ import ./dice { Dice }
 import ./geometry { Vector }
 import ./molar { Bump, Ledge, Plan, Side, carve, groove_half_width }
 
-pub const most_rope_meters = 27
+// The scout gets the longest rope, which is cut to length once it has been down.
+const most_rope_meters = 27
 
 pub table Style | fewest_ledges: Int | fewest_bumps: Int | most_bumps: Int {
   mostly_ledges | 5                  | 0                 | 1
