@@ -46,6 +46,9 @@ view Flinches(count: Int) {
 fn prompt() -> Str? {
   if game.descent.ending is not none or game.closeness < 1.0 { return none }
   if game.descent.dentist.rope.spare() == 0 { return "Out of rope. Last swing!" }
-  if game.is_demonstration { return if game.is_button_down() { "Button down" } else { "Button up" } }
+  if game.is_demonstration {
+    return if game.is_button_down() { "Button down" } else { "Button up" }
+  }
+
   if game.is_button_down() { "Let go to swing" } else { "Hold anywhere, or hold Space" }
 }
