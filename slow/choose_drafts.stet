@@ -1,6 +1,6 @@
-// Chooses which draft each walk-in gets, and prints site/src/rules/drafts.txt. It takes about
-// twenty minutes on four cores. Running it after a change to the teeth or the physics changes what
-// people have played and shared.
+// Chooses which draft each walk-in gets, and prints site/src/rules/drafts.txt. It takes about 45
+// minutes on four cores. Running it after a change to the teeth or the physics changes what people
+// have played and shared.
 //
 //     stet build slow/choose_drafts.stet && tmp/choose_drafts > site/src/rules/drafts.txt
 import parallel
@@ -12,8 +12,9 @@ import /site/src/rules/walk_in { WalkIn, draft_count, longest_seconds }
 
 const numbers_per_line = 50
 
-// The dentist's first swing takes about this many ticks, there and back.
-const first_swing = 366
+// A hold is tried from each twentieth of a second of the dentist's first swing, there and back.
+const starts = 61
+const ticks_between_starts = 6
 
 fn main() {
   drafts = parallel.map(List.filled_by(last_number, i => i + 1), number => first_good_draft(number))
@@ -37,13 +38,13 @@ fn is_well_spread(molar: Molar) -> Bool {
     and depths[depths.size - 1] > 1700.0
 }
 
-// Where a held rope leads depends on when it's first held. Twenty starts, from all through the
-// first swing, have to leave a star two cavities away even when all that they clean is put
-// together.
+// Where a held rope leads depends on when it's first held, and a flinch can then throw the dentist
+// onto quite another track. All that the starts clean between them has to leave a star two cavities
+// away. They're taken out of order, which shows up a poor draft sooner.
 fn is_safe_from_luck(start: Descent) -> Bool {
   var cleaned = Set<Size>()
-  for i in 0..20 {
-    held = just_held(copy start, i * 131 % first_swing, longest_seconds)
+  for i in 0..starts {
+    held = just_held(copy start, i * 23 % starts * ticks_between_starts, longest_seconds)
     for cleaning in held.scorecard.cleanings { cleaned.add(cleaning.cavity) }
     if held.ending is none or 2 * (cleaned.size + 1) >= start.molar.cavities.size { return false }
   }

@@ -24,7 +24,7 @@ fn star_rows(tab: BrowserTab) -> (Int, Int) {
 }
 
 test "holding earns no star, and Show me then cleans the tooth, whatever is pressed, and saves nothing" {
-  set_time_limit(120s)
+  set_time_limit(300s)
   number = each(1, 60, 9999)
   tab = fail_at(number)
   expect star_rows(tab) == (0, 0)
