@@ -7,7 +7,7 @@ A one-button game on a 2D canvas. A tiny dentist hangs from a toothpick on top o
 - The brush reaches 66 cm from the dentist's middle, but not through enamel. A cavity is worth 100. Cleaning each within four seconds of the last multiplies that, by up to five.
 - Coming within 42 cm of a red tender spot makes the giant flinch. That throws the dentist off, ends the streak and lets the rope slip for one tick short of half a second, which is 59 ticks. The giant is then numb until two seconds after the flinch.
 - A descent ends when the tooth is clean, at the third flinch, at the gum, at the top of a cusp, or four seconds after the rope runs out. If two of those come together, the earlier in that list wins. So the last cavity beats the third flinch, though that flinch still costs a star.
-- There are five patients. The stars are for at least half of the cavities, all of them, and all without a flinch. The browser keeps your best from finished descents.
+- There are five regular patients, and the walk-ins below. The stars are for at least half of the cavities, all of them, and all without a flinch. The browser keeps your best from finished descents.
 - If any of the saved records can't be read, every best starts again, and the player isn't told. The old text is kept under `molar.records.unread`.
 - A phone lists every patient's stars, but only the chosen patient's score.
 - Only the main mouse button starts the rope, but it then runs until every mouse button is up.
@@ -19,22 +19,31 @@ It's written in Stet, whose pages are experimental, and has only been tried in C
     stet test           # the page's tests need Chromium
     stet prove
     stet release        # writes the site to site/dist
+    slow/every_walk_in.sh   # tests all 9,999 walk-ins, in about half an hour
 
 ## Walk-ins
 
 Beside the five regular patients, there are walk-ins, numbered 1 to 9,999. They're played, scored and starred by the same rules.
 
-- **Choosing.** The waiting room offers today's, a random one, and any whose number you type. Today's is No. 1 on 1 January 2027, and one more each day by your own calendar. A date outside that range gets the nearer end. Anything but a whole number from 1 to 9,999 gets a message and changes nothing. A number may be written as 9999 or 9,999. Typing never sets off a shortcut.
-- **The tooth.** The number alone decides the tooth and the giant's looks, and no two numbers share a tooth. It has 6 to 10 cavities, 3 to 6 tender spots, at least three ledges, up to five bumps, and 22 to 27 m of rope. No ledge or bump touches another, or strands the dentist. The cavities are at least a meter apart, in both halves of the groove, and at least half are on undersides. Every tender spot is in the groove, and at least two are within 2.5 m of a cavity. Just holding the button earns no star.
-- **Show me,** on a walk-in's report, plays a three-star descent of that tooth by the real rules, and shows when its button is down. It takes at most a minute, and no hold or grip that it completes is under a fifth of a second. Your own button does nothing meanwhile. P pauses it, Q leaves, and R starts your own descent. Nothing is saved.
+- **Choosing.** The waiting room offers today's, a random one, and any whose number you type. Today's is No. 1 on 1 January 2027, and one more each day by your own calendar. A date outside that range gets the nearer end. Anything but a whole number from 1 to 9,999 gets a message and changes nothing. A number may be written as 9999 or 9,999, and "Open wide!" takes one that's typed and not yet chosen. Typing never sets off a shortcut.
+- **The tooth.** The number alone decides the tooth and the giant's looks, and no two numbers share a tooth. It has 6 to 10 cavities, 3 to 6 tender spots, at least three ledges, up to five bumps, and 22 to 27 m of rope. No ledge or bump touches another, or strands the dentist. The cavities are at least a meter apart, in both halves of the groove, and at least half are on undersides. Every tender spot is in the groove, and at least two are within 2.5 m of a cavity. Just holding the button earns no star. The numbers take turns at being mostly ledges, mixed and mostly bumps.
+- **Show me,** on a walk-in's report, plays a three-star descent of that tooth by the real rules, and shows when its button is down. It takes at most a minute, and no hold or grip that it completes is under a fifth of a second. Your own button does nothing meanwhile. P pauses it, Q leaves, and R starts your own descent. Nothing is saved, and "Go again" on its report starts your own descent too.
 - **Records.** Each number keeps its own best score and stars. Only your own finished descents change your records, and only that patient's. The waiting room says how many walk-ins have three stars, if any do. "Next patient" leads to the next number, except after No. 9,999.
 - **Copy link,** on a walk-in's report, copies the page's address with `?walkin=417`. If the browser refuses, the link is shown to copy by hand. It opens the waiting room with that walk-in chosen. A bad number there gets the message, with Old Bramble chosen.
+
+### How a tooth is made
+
+Dice that are seeded by the number lay out the ledges and bumps. A scout then swings down that bare tooth by the real physics, and its presses become the demonstration. The cavities go where it passed, and the tender spots just off its way.
+
+Most such drafts are poor, and sifting them is too slow for a phone. So slow/choose_drafts.stet has done that once, and rules/drafts.txt says which draft each number gets. The page makes that one draft, and checks it before anyone plays it.
+
+**A change to the physics, or to how teeth are carved or drafted, changes teeth that people have records on and have shared.** Two tests in rules/walk_in.tests are there to catch that.
 
 ## The rules that it keeps
 
 The rope lives on a grid of whole numbers, a tenth of a millimeter apart. The physics uses floats, and can only propose where the rope's end should go.
 
-These are proved of every tick of a descent, however the button is pressed.
+These are proved of every tick of a descent, on any tooth, however the button is pressed.
 
 | Rule | What's proved |
 |-|-|
@@ -49,40 +58,50 @@ It's also proved that:
 - Flinches are at least two seconds apart, and none is ever taken off the count.
 - A descent ends as spotless just when every cavity is clean, and otherwise as spat out just when the third flinch comes. Nothing changes once it has ended.
 - Each star is given just when it's earned.
-- Entering a result never lowers a best score or its stars, and counts as a new best just when it raises the score.
+- Entering a result never lowers a best score or its stars, and counts as a new best just when it raises the score. It changes no other patient's best.
+- A descent has a result to enter just when it's the player's own and has ended, and that's the score and stars on its scorecard.
+- The rule that says whether the button is down follows the script in a demonstration, whatever the player presses.
+- Today's number follows from the date as described above.
 
 ### Where the proofs stop
 
 - Staying out of the tooth, hopping nothing and staying within the length paid out are checked on every move, and a move that would break one is refused. A droop is checked too, and drawn straight if it fails. The proof is that nothing gets around those checks, so a rope that never moved would pass.
 - A hop is found by counting how often the rope goes around one corner of each solid part. That this count is right is only tested. That one corner can stand for a whole part is argued in rope.stet, and isn't proved.
 - The table's rules bind every method of `Descent`, including any that's added later, except for when the rope runs and what the page is told, which are claimed of `tick` alone. So are the flinches' timing and the endings. None of them stops code from replacing the whole descent, or a plain function in descent.stet from changing one. The compiler checks that a frame doesn't call `Descent.new`, other than through the function that makes the page's first one.
+- Each walk-in is checked as it's made: its demonstration earns three stars within 55 seconds, holding from the very start earns none, and it has the right number of each part, with its spots in their places. The proof is that no walk-in gets around that check. One that failed would be a panic, and that none does is only tested.
+- The compiler checks that only one function enters results. That the page gives it the right patient and descent, and knows a demonstration from the player's own, is only tested.
 - A second in these rules is 120 ticks. That the page plays them at that rate is only tested, at two frame rates.
 - No claim says what's painted, and none rules out a panic or says that a descent ends.
 
 ### What's only tested
 
 - The rope starts outside the enamel, catches on each ridge that it sweeps into, and lets go when the dentist swings back past it. Generated play on the five teeth finds no rope inside the enamel, no hop over a bump or a ledge, and no dentist stopped by a refused move.
-- Each patient can be given three stars in one descent.
+- Each regular can be given three stars in one descent.
+- All 9,999 walk-ins keep the promises above about the tooth and the demonstration's presses, and none strands the dentist. slow/every_walk_in.sh tries each, and `stet test` tries six, along with generated play on others.
+- Just holding earns no star on any walk-in, whichever of 67 moments the hold begins at. The drafts were chosen by 61 of those, one for each twentieth of a second of the first swing, with a cavity to spare. A hold that begins at some other moment could still be lucky on a rare tooth.
+- No two numbers share their ledges and bumps, and none of those has changed. Nine whole teeth are pinned too.
 - The dentist isn't stranded. From the middle of any edge of the five teeth, holding the button leads on down or ends the descent. A dentist who stopped dead on the very point of a bump, to a tenth of a millimeter, would stay there, but no play has been seen to do that.
 - Which cavities and tender spots are touched, the points and streaks, how long a slip lasts, that numbness wears off, and the other three endings. Descents on the five teeth are compared, tick by tick, with a plain model in rules/referee.tests.
 - The carving of the teeth, the physics and the dotted line.
 - The camera pans sideways to keep the dentist, and the groove nearby, on the screen and clear of the gauges.
-- The whole report is in view on sixteen sizes of screen, down to 320 by 568 either way up.
-- The controls, the figures on the page, saving, and a few pixels of the picture. For each patient, the enamel that's painted near the top of the groove is compared with the tooth that the rope is checked against.
+- The whole report is in view on sixteen sizes of screen, down to 320 by 568 either way up. So is the whole waiting room, with all five regulars and the walk-ins.
+- The controls, reading a number, the player's own date, links, the figures on the page, saving, and a few pixels of the picture. For each regular, the enamel that's painted near the top of the groove is compared with the tooth that the rope is checked against.
 
-The tests run the sounds, but nothing checks what they sound like.
+The tests run the sounds, but nothing checks what they sound like. How long a walk-in takes to make was only measured by hand: about a fifth of a second, as JavaScript on a server's processor. It hasn't been timed on a phone.
 
 ## Choices
 
 - The solid tooth is the white enamel. The darker groove is behind the dentist, who swings in front of it.
 - A grip starts a swing 1.4 times as fast as the fall. Without that kick, the undersides were almost out of reach.
-- The page uses Stet's look, icons, dialog, shortcuts and tooltips. It leaves out toasts, since points are shown on the canvas where they're won.
+- The page uses Stet's look, icons, dialog, shortcuts and tooltips. It leaves out toasts, since points are shown on the canvas where they're won, and a link that has to be copied by hand must stay up. It leaves out tabs in the waiting room, so that the regulars and the walk-ins are in view together.
+- To fit a phone, the waiting room drops the regulars' complaints, and on the smallest screens its opening sentence.
+- A walk-in's best is saved beside the regulars', under a key such as `walkin-417`, so a tab that still has the old page keeps it.
 
 ## The code
 
-It's all in site/src.
+It's all in site/src, but for the two slow jobs in slow/.
 
-- rules/ has no vars or views. Start with rope.stet, then route.stet, dentist.stet and descent.stet. The teeth are in plans.stet, and a change to them or to the physics needs new winning and losing presses in the tests.
-- game.stet has the state, and button.stet and commands.stet have the input.
+- rules/ has no vars or views. Start with rope.stet, then route.stet, dentist.stet and descent.stet. The regulars' teeth are in plans.stet, and a change to them or to the physics needs new winning and losing presses in the tests. A walk-in's comes from walk_in.stet, by way of layout.stet, scout.stet and decay.stet.
+- game.stet has the state, and button.stet and commands.stet have the input. reception.stet picks the patient.
 - stage.stet runs the frames, and scene.stet puts each together from the pictures in paint/.
 - views/ has what's shown over the canvas.
