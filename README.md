@@ -19,7 +19,7 @@ It's written in Stet, whose pages are experimental, and has only been tried in C
     stet test           # the page's tests need Chromium
     stet prove
     stet release        # writes the site to site/dist
-    slow/every_walk_in.sh   # tests all 9,999 walk-ins, in about half an hour
+    slow/every_walk_in.sh   # tests all 9,999 walk-ins, in about twenty minutes
 
 ## Walk-ins
 
@@ -87,7 +87,7 @@ It's also proved that:
 - The whole report is in view on sixteen sizes of screen, down to 320 by 568 either way up. So is the whole waiting room, with all five regulars and the walk-ins.
 - The controls, reading a number, the player's own date, links, the figures on the page, saving, and a few pixels of the picture. For each regular, the enamel that's painted near the top of the groove is compared with the tooth that the rope is checked against.
 
-The tests run the sounds, but nothing checks what they sound like. How long a walk-in takes to make was only measured by hand: about a fifth of a second, as JavaScript on a server's processor. It hasn't been timed on a phone.
+The tests run the sounds, but nothing checks what they sound like. How long a walk-in takes to make was only measured by hand: typically 0.16 s, and at most 0.7 s of all 9,999, as JavaScript on a busy server. It hasn't been timed on a phone.
 
 ## Choices
 

@@ -1,5 +1,5 @@
 #!/bin/sh
-# Tests all 9,999 walk-ins, which takes about half an hour on four cores. Run it from the project's
+# Tests all 9,999 walk-ins, which takes about 20 minutes on four cores. Run it from the project's
 # top. The tests' file is only there while this runs, since `stet test` would otherwise find it.
 set -e
 trap 'rm -f slow/every_walk_in.tests' EXIT
