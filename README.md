@@ -1,8 +1,8 @@
 # Down the Giant's Molar
 
-A one-button game on a 2D canvas. A tiny dentist hangs from a toothpick on top of a giant's tooth, and has one rope's length in which to clean as many cavities as possible.
+A game on a 2D canvas. A tiny dentist hangs from a toothpick on top of a giant's tooth, and has one rope's length in which to clean as many cavities as possible.
 
-**Hold** the mouse, a finger, Space or ↓ to let the rope run. **Let go** to grip it, which turns the fall into a swing. The rope bends around ledges and bumps, and whips the dentist up to the cavities beneath them. A dotted line shows where letting go would take you.
+**Hold** the mouse, a finger, Space or ↓ to let the rope run. **Let go** to grip it, which turns the fall into a swing. The rope bends around ledges and bumps, and whips the dentist up to the cavities beneath them. A dotted line shows where letting go would take you. Twice in each descent, you can **haul** the rope back in with ↑ or the Haul button.
 
 - The brush reaches 66 cm from the dentist's middle, but not through enamel. A cavity is worth 100. Cleaning each within four seconds of the last multiplies that, by up to five.
 - Coming within 42 cm of a red tender spot makes the giant flinch. That throws the dentist off, ends the streak and lets the rope slip for one tick short of half a second, which is 59 ticks. The giant is then numb until two seconds after the flinch.
@@ -20,6 +20,16 @@ It's written in Stet, whose pages are experimental, and has only been tried in C
     stet prove
     stet release        # writes the site to site/dist
     slow/every_walk_in.sh   # tests all 9,999 walk-ins, in about twenty minutes
+
+## Hauls
+
+A haul winds the rope in for one second, at two meters a second. It takes the slack first, and then draws the dentist up, still swinging. It stops early when only one meter is left out. What it takes in goes back on the Rope gauge, and can be let out again.
+
+- Each descent has two, and the Haul button says how many are left. A haul costs no points or stars. It doesn't end a streak, though the streak's four seconds run on.
+- The rope doesn't run during a haul, so starting one in a fall grips the rope, with a grip's usual kick. If you're holding when it ends, the rope runs again.
+- Cavities, tender spots and the dots work as usual on the way up. A flinch ends the haul, and the rope slips as usual.
+- Asking for one does nothing, and uses none up, during a haul or a slip, with only a meter out, or once the rope has run out. The same goes before the descent begins, after it ends, while paused and in a demonstration. The button is dimmed at those times.
+- Keeping ↑ or the button down starts just one. The button acts as it's pressed, works while another finger is holding, and never lets rope run.
 
 ## Walk-ins
 
