@@ -1,3 +1,4 @@
+import fnv
 import math { pi }
 import vectors { vec2 }
 import ./blocks { angle_around, is_inside }
@@ -194,4 +195,24 @@ test "however the button is pressed, a walk-in keeps the rules of the rope and t
   _ = refereed(plan, button_states(presses))
   expect_natural_play(plan, presses)
   expect_no_hops(plan, presses)
+}
+
+// Where the dentist is and how much rope is out, after each tick.
+fn trace_of(plan: Plan, presses: [Press]) -> Text {
+  var descent = Descent(plan), steps = ""
+  for is_holding in button_states(presses) {
+    _ = descent.tick(is_holding)
+    rope = descent.dentist.rope
+    steps.add("{rope.route.end.x} {rope.route.end.y} {rope.paid_out} ")
+  }
+
+  steps
+}
+
+// This was recorded before there were hauls.
+test "a descent with no haul plays as it always has, to the grain" {
+  set_time_limit(120s)
+  perfect = Regular.all.map(patient => trace_of(patient.plan(), perfect_presses(patient)))
+  clumsy = clumsy_descents.map(((patient, presses, _)) => trace_of(patient.plan(), presses))
+  expect fnv.hash_64((perfect + clumsy).join("\n")) == 10876380975212835633
 }

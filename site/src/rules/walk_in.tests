@@ -86,6 +86,13 @@ test "a number always gives the same tooth" {
   expect fingerprint(numbers.flat_map(n => measurements(WalkIn(n).plan))) == 4606849540376876839
 }
 
+test "a number always gives the same demonstration" {
+  set_time_limit(120s)
+  presses = [1, 2, 3, 60, 366, 417, 5000, 9998, 9999].flat_map(n => WalkIn(n).demonstration.presses)
+  expect fingerprint(presses.flat_map(press => [F64(press.grip), F64(press.run)]))
+    == 7021085087586793853
+}
+
 test "three days running have a tooth that's mostly ledges, and one that's mostly bumps" {
   plans = [layout_of(59), layout_of(60), layout_of(61)]
   expect plans.any(plan => plan.ledges.size >= 5 and plan.bumps.size <= 1)
