@@ -45,7 +45,8 @@ pub fn Dentist.position(self) -> Vector { @rope.route.end.position() }
 pub fn Dentist.throw(edit self, velocity: Vector) { @velocity = velocity }
 
 pub fn Dentist.tick(edit self, is_letting_run: Bool) {
-  // A gripped rope doesn't lengthen.
+  // None of the rope comes back, and a gripped rope doesn't lengthen.
+  claim @rope.paid_out >= old @rope.paid_out
   claim is_letting_run or @rope.paid_out == old @rope.paid_out
 
   if is_letting_run and @rope.spare() > 0 {
@@ -54,13 +55,26 @@ pub fn Dentist.tick(edit self, is_letting_run: Bool) {
     @hold = :catching
   }
 
-  @accelerate()
-  @move_toward(@rebound(@position() + @velocity * tick_seconds))
+  @fly(0)
+}
+
+// A tick in which the rope is gripped, and this many grains of it are wound in.
+pub fn Dentist.haul(edit self, length: Size) {
+  claim old @rope.paid_out - length <= @rope.paid_out <= old @rope.paid_out
+
+  if @hold == :running { @hold = :catching }
+  @fly(length)
+  @rope.wind_in(length)
 }
 
 // The direction that leads from the pivot to the dentist.
 pub fn Dentist.outward(self) -> Vector {
   (@position() - @rope.route.pivot().position()).normalize() else vec2(0.0, 1.0)
+}
+
+fn Dentist.fly(edit self, least_slack: Size) {
+  @accelerate()
+  @move_toward(@rebound(@position() + @velocity * tick_seconds), least_slack)
 }
 
 fn Dentist.accelerate(edit self) {
@@ -85,11 +99,11 @@ fn Dentist.rebound(edit self, target: Vector) -> Vector {
   surface.at + surface.outward * body_radius
 }
 
-// Goes as near to the target as the rope allows.
-fn Dentist.move_toward(edit self, target: Vector) {
+// Goes as near to the target as the rope allows, with this much of it left slack.
+fn Dentist.move_toward(edit self, target: Vector, least_slack: Size) {
   var proposal = Point.nearest(target)
   for _ in 0..most_tries {
-    :too_short(shortfall, pivot) = @rope.move_end(proposal) else break
+    :too_short(shortfall, pivot) = @rope.move_end(proposal, least_slack: least_slack) else break
     if @hold == :running and @rope.spare() > 0 {
       @rope.pay_out(shortfall)
     } else {

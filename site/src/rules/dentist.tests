@@ -76,3 +76,38 @@ test "a dentist who lands on a ledge comes to rest on top of it" {
   dentist.run(600)
   expect dentist.position() == vec2(0.0, 300.0 - body_radius)
 }
+
+test "hauling draws the dentist up, still swinging" {
+  var dentist = hanging([], 5.0)
+  dentist.run(120)
+  (paid_out, distance) = (dentist.rope.paid_out, dentist.position().length())
+  var widest = 0.0
+  for _ in 0..100 {
+    dentist.haul(150)
+    widest = max(widest, dentist.position().x.abs())
+  }
+
+  expect dentist.rope.paid_out == paid_out - 15_000
+  expect dentist.position().length().is_near(distance - 150.0, 0.1) and widest > 100.0
+}
+
+test "hauling takes the slack before it moves the dentist" {
+  var dentist = hanging([block(-100.0, 300.0, 100.0, 305.0)], 0.0)
+  dentist.run(600)
+  dentist.rope.pay_out(3000)
+  for _ in 0..30 { dentist.haul(100) }
+  expect dentist.position() == vec2(0.0, 284.0) and dentist.rope.slack() == 0
+  for _ in 0..30 { dentist.haul(100) }
+  expect dentist.position().y.is_near(254.0, 0.1)
+}
+
+test "hauling brings the dentist out from beneath an overhang, and around its tip" {
+  var dentist = hanging([block(20.0, 200.0, 400.0, 260.0)], -1.0)
+  dentist.run(120)
+  dentist.grip(40)
+  paid_out = dentist.rope.paid_out
+  expect not dentist.rope.route.wraps.is_empty() and dentist.position().x > 60.0
+  for _ in 0..120 { dentist.haul(150) }
+  expect dentist.rope.paid_out == paid_out - 18_000
+  expect dentist.rope.route.wraps.is_empty() and dentist.position().y < 200.0
+}

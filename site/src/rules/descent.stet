@@ -46,6 +46,7 @@ pub type Descent {
   claim every method { @scorecard.follows(old @scorecard) }
   // It's one rope from start to finish, which only unwraps in reverse and is never wound in.
   claim every method { @dentist.rope.follows(old @dentist.rope) }
+  claim every method { @dentist.rope.paid_out >= old @dentist.rope.paid_out }
 
 pub fn Descent.new(plan: Plan) -> Descent {
   molar = carve(plan)

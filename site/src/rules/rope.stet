@@ -16,13 +16,12 @@ pub type Rope {
   claim @route.sections().sum(section => section.length()) <= @paid_out <= @full_length
   claim every method { @follows(old self) }
 
-// How a rope may change in one step. It stays tied where it was on the same tooth, what's been
-// paid out never comes back, and it unwraps from ridges in the reverse order that it wrapped.
+// How a rope may change in one step. It stays tied where it was on the same tooth, and it
+// unwraps from ridges in the reverse order that it wrapped.
 pub spec fn Rope.follows(self, earlier: Rope) -> Bool {
   @tooth == earlier.tooth
     and @route.anchor == earlier.route.anchor
     and @full_length == earlier.full_length
-    and @paid_out >= earlier.paid_out
     and unwraps_in_reverse(earlier.route.wraps, @route.wraps, @route.end)
     and hops_nothing(earlier.route, @route, @tooth)
 }
@@ -83,14 +82,23 @@ pub fn Rope.pay_out(edit self, length: Size) {
   @paid_out += min(length, @spare())
 }
 
-pub fn Rope.move_end(edit self, target: Point) -> Answer {
+// Only slack can be wound in. To draw the end up, first move it to where it leaves some.
+pub fn Rope.wind_in(edit self, length: Size) {
+  claim @paid_out == max(old @paid_out - length, @route.length())
+  claim @route == old @route
+
+  @paid_out -= min(length, @slack())
+}
+
+pub fn Rope.move_end(edit self, target: Point, least_slack: Size = 0) -> Answer {
   claim if result == :moved { @route.end == target } else { identical(self, old self) }
+  claim if result == :moved { @slack() >= least_slack }
   claim @paid_out == old @paid_out
 
   var route = @route
   route.drag_to(target, @tooth.ridges)
-  length = route.length()
-  if length > @paid_out { return :too_short(length - @paid_out, route.pivot()) }
+  needed = route.length() + least_slack
+  if needed > @paid_out { return :too_short(needed - @paid_out, route.pivot()) }
   if not @would_be_clear(route) or @would_hop(route) { return :blocked }
   @route = route
   :moved

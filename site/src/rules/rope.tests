@@ -56,3 +56,20 @@ test "the rope can't hop a speck that's too near it for a ridge to catch" {
   expect rope.move_end(at(side * 2.0, 200.0)) == :blocked
   expect rope.move_end(at(-side * 0.1, 200.0)) == :moved
 }
+
+test "only slack can be wound in, and it can be paid out again" {
+  var rope = hang(at(0.0, 0.0), at(0.0, 140.0))
+  rope.pay_out(3000)
+  rope.wind_in(1000)
+  expect rope.slack() == 2000 and rope.spare() == 4000
+  rope.wind_in(5000)
+  expect rope.slack() == 0 and rope.spare() == 6000 and rope.route.end == at(0.0, 140.0)
+  rope.pay_out(6000)
+  expect rope.paid_out == 20_000
+}
+
+test "a move can be asked to leave some slack" {
+  var rope = hang(at(0.0, 0.0), at(0.0, 140.0))
+  expect rope.move_end(at(0.0, 139.0), least_slack: 101) == :too_short(1, at(0.0, 0.0))
+  expect rope.move_end(at(0.0, 139.0), least_slack: 100) == :moved and rope.slack() == 100
+}
