@@ -20,6 +20,12 @@ const flinch_speed = 380.0
 const slip_ticks = ticks_per_second / 2
 const numb_ticks = ticks_per_second * 2
 
+// A haul winds in this many grains over its ticks, but always leaves a meter out.
+pub const hauls_per_descent = 2
+const haul_ticks = ticks_per_second
+const haul_length = 200 * grains_per_centimeter
+const shortest_rope = 100 * grains_per_centimeter
+
 const last_swing_ticks = ticks_per_second * 4
 
 // A wild enough swing can reach the top of a cusp. From this far out, the enamel is level and then
@@ -35,6 +41,8 @@ pub type Descent {
   pub readonly scorecard: Scorecard,
   pub readonly ticks: Size = 0,
   pub readonly ending: Ending? = none,
+  pub readonly hauls_left: Size = hauls_per_descent,
+  haul_ticks_left: Size = 0,
   flinched_at: Size? = none,
   ticks_without_rope: Size = 0,
 }
@@ -44,9 +52,23 @@ pub type Descent {
   // A scorecard has no cavity twice, and nothing ever comes off this one. So each scores once.
   claim @scorecard.cavity_count == @molar.cavities.size
   claim every method { @scorecard.follows(old @scorecard) }
-  // It's one rope from start to finish, which only unwraps in reverse and is never wound in.
+  // It's one rope from start to finish, which only unwraps in reverse.
   claim every method { @dentist.rope.follows(old @dentist.rope) }
-  claim every method { @dentist.rope.paid_out >= old @dentist.rope.paid_out }
+  // Rope only comes back during a haul.
+  claim every method {
+    old @is_hauling() or @dentist.rope.paid_out >= old @dentist.rope.paid_out
+  }
+  // No descent has more than two. Only using one up adds time for hauling, and a second at most.
+  claim @hauls_left <= 2 and @haul_ticks_left <= ticks_per_second
+  claim every method { @hauls_left <= old @hauls_left }
+  claim every method {
+    @haul_ticks_left <= old @haul_ticks_left or @hauls_left < old @hauls_left
+  }
+  // Whatever comes back is taken off what could still come back, so that's four meters in all.
+  claim every method {
+    old @dentist.rope.paid_out - @dentist.rope.paid_out <= old @haulable() - @haulable()
+  }
+  claim if @is_hauling() { @dentist.rope.paid_out > shortest_rope }
 
 pub fn Descent.new(plan: Plan) -> Descent {
   molar = carve(plan)
@@ -70,6 +92,13 @@ pub fn Descent.tick(edit self, is_holding: Bool) -> List<Event> {
     old @flinched_at is some(tick) and 2 * (@ticks - tick) < ticks_per_second
   }
 
+  // It doesn't run during a haul, which counts down, leaves a meter out, and ends at a flinch.
+  claim if old @is_hauling() { @dentist.rope.paid_out <= old @dentist.rope.paid_out }
+  claim if old @is_hauling() and old @ending is none { @haul_ticks_left < old @haul_ticks_left }
+  claim @dentist.rope.paid_out >= min(old @dentist.rope.paid_out, 100 * grains_per_centimeter)
+  claim if @scorecard.flinches > old @scorecard.flinches { not @is_hauling() }
+  claim @hauls_left == old @hauls_left
+
   // A flinch is counted once and timed, and never comes within two seconds of the last.
   claim @scorecard.flinches
     == old @scorecard.flinches + result.count(event => event is :flinched(_))
@@ -91,7 +120,12 @@ pub fn Descent.tick(edit self, is_holding: Bool) -> List<Event> {
 
   if @ending is not none { return [] }
   @ticks += 1
-  @dentist.tick(is_holding or @has_flinched_within(slip_ticks))
+  if @is_hauling() {
+    @wind_in()
+  } else {
+    @dentist.tick(is_holding or @has_flinched_within(slip_ticks))
+  }
+
   if @dentist.rope.spare() == 0 { @ticks_without_rope += 1 }
   var events = @brush()
   if @touched_tender_spot() is some(spot) { events.push(@flinch(spot)) }
@@ -102,6 +136,61 @@ pub fn Descent.tick(edit self, is_holding: Bool) -> List<Event> {
 spec fn cleanings_in(events: [Event]) -> [Cleaning] {
   events.flat_map(event => if event is :cleaned(cleaning) { [cleaning] } else { [] })
 }
+
+// This does nothing if a haul can't start now.
+pub fn Descent.start_haul(edit self) {
+  spec rope = old @dentist.rope
+  spec would_slip =
+    old @flinched_at is some(tick) and 2 * (old @ticks + 1 - tick) < ticks_per_second
+  spec is_refused = old @hauls_left == 0
+    or old @is_hauling()
+    or would_slip
+    or rope.paid_out <= 100 * grains_per_centimeter
+    or rope.paid_out == rope.full_length
+    or old @ending is not none
+  claim if is_refused { identical(self, old self) }
+
+  // It uses up one haul, and costs nothing else.
+  claim if not is_refused {
+    @hauls_left == old @hauls_left - 1 and @haul_ticks_left == ticks_per_second
+  }
+
+  claim identical(@scorecard, old @scorecard) and identical(@dentist, old @dentist)
+
+  if not @can_haul() { return }
+  @hauls_left -= 1
+  @haul_ticks_left = haul_ticks
+}
+
+pub fn Descent.can_haul(self) -> Bool {
+  // A haul would start with the next tick, so what matters is whether that tick would slip.
+  is_slipping = @has_flinched_within(slip_ticks - 1)
+  @hauls_left > 0
+    and not @is_hauling()
+    and not is_slipping
+    and @dentist.rope.paid_out > shortest_rope
+    and @dentist.rope.spare() > 0
+    and @ending is none
+}
+
+pub fn Descent.is_hauling(self) -> Bool { @haul_ticks_left > 0 }
+
+// The most rope that could still come back, at two meters a haul and two meters a second.
+spec fn Descent.haulable(self) -> Int {
+  meter = 100 * grains_per_centimeter
+  2 * meter * @hauls_left + 2 * meter * @haul_ticks_left / ticks_per_second
+}
+
+// A tick's share isn't a whole number of grains, so this rounds what's left of the haul instead.
+fn Descent.wind_in(edit self) {
+  require @is_hauling()
+
+  share = length_wound_in(@haul_ticks_left) - length_wound_in(@haul_ticks_left - 1)
+  @dentist.haul(min(share, @dentist.rope.paid_out - shortest_rope))
+  @haul_ticks_left = if @dentist.rope.paid_out > shortest_rope { @haul_ticks_left - 1 } else { 0 }
+}
+
+fn length_wound_in(ticks: Size) -> Size { haul_length * ticks / haul_ticks }
 
 pub fn Descent.is_wincing(self) -> Bool { @has_flinched_within(numb_ticks) }
 
@@ -141,6 +230,7 @@ fn can_reach(dentist: Dentist, spot: Surface, reach: F64) -> Bool {
 fn Descent.flinch(edit self, spot: Surface) -> Event {
   @scorecard.flinch()
   @flinched_at = @ticks
+  @haul_ticks_left = 0
   @dentist.throw(spot.outward * flinch_speed)
   :flinched(spot)
 }

@@ -185,3 +185,87 @@ test "the last cavity wins over a third flinch in the same tick, but that flinch
   expect descent.ending == :spotless
   expect descent.scorecard.flinches == 3 and descent.scorecard.stars() == 2
 }
+
+// An empty groove, with about 3.9 m of rope out.
+fn start_fallen() -> Descent {
+  var descent = start_empty()
+  _ = descent.play(1, is_holding: true)
+  descent
+}
+
+fn Descent.rope_out(self) -> Int { @dentist.rope.paid_out }
+
+test "a haul takes in two meters in a second, and only then does a held rope run again" {
+  is_holding = each(false, true)
+  var descent = start_fallen()
+  before = descent.rope_out()
+  descent.start_haul()
+  for tick in 1..=120 {
+    expect descent.is_hauling() and descent.hauls_left == 1
+    descent.start_haul()
+    _ = descent.tick(is_holding)
+    if tick % 30 == 0 { expect descent.rope_out() == before - 5000 * (tick / 30) }
+  }
+
+  expect not descent.is_hauling()
+  _ = descent.play(1, is_holding: is_holding)
+  expect (descent.rope_out() - (before - 20_000)).sign() == if is_holding { 1 } else { 0 }
+}
+
+test "a haul stops early with a meter out, and another is then refused" {
+  var descent = start_empty()
+  descent.start_haul()
+
+  // The dentist starts with 151.2 cm out.
+  for _ in 0..30 { _ = descent.tick(false) }
+  expect descent.is_hauling()
+  _ = descent.tick(false)
+  expect not descent.is_hauling() and descent.rope_out() == 10_000
+  descent.start_haul()
+  expect descent.hauls_left == 1 and not descent.is_hauling()
+}
+
+test "there's no third haul" {
+  var descent = start_fallen(), taken = List<Int>()
+  for _ in 0..3 {
+    before = descent.rope_out()
+    descent.start_haul()
+    _ = descent.play(1)
+    taken.push(before - descent.rope_out())
+    _ = descent.play(2, is_holding: true)
+  }
+
+  expect taken == [20_000, 20_000, 0] and descent.hauls_left == 0
+}
+
+test "a flinch ends a haul, and the next has to wait for the 59 ticks of the slip" {
+  var descent = start_fallen()
+  descent.start_haul()
+  expect descent.tick_beside(tender_spot: 0.0) is [:flinched(_)]
+  for _ in 0..59 {
+    descent.start_haul()
+    _ = descent.tick(false)
+    expect descent.dentist.hold == :running and descent.hauls_left == 1
+  }
+
+  descent.start_haul()
+  expect descent.is_hauling() and descent.hauls_left == 0
+}
+
+test "there's no haul once the rope has run out, or the descent has ended" {
+  (rope_meters, ending) = each((3, none), (40, some(Ending.landed)))
+  var descent = Descent(Plan { rope_meters: u8(rope_meters), cavities: [far_cavity] })
+  while descent.dentist.rope.spare() > 0 and descent.ending is none { _ = descent.tick(true) }
+  descent.start_haul()
+  expect descent.ending == ending and descent.hauls_left == 2 and not descent.is_hauling()
+}
+
+test "a cavity is cleaned on the way up, and keeps the streak and the stars" {
+  var descent = start_fallen()
+  descent.scorecard = Scorecard(2)
+  _ = descent.scorecard.clean(1, descent.ticks)
+  descent.start_haul()
+  for _ in 0..60 { _ = descent.tick(false) }
+  expect descent.tick_beside(cavity: 0.0) is [:cleaned(Cleaning { streak: 2, .. })]
+  expect descent.scorecard.score == 300 and descent.scorecard.stars() == 3
+}

@@ -26,3 +26,17 @@ test "it tells a swing that cleans from one that hurts" {
   // The dots stop at the tender spot.
   expect (bad.path[bad.path.size - 1] - vec2(0.0, 160.0)).length().is_near(41.0, 1.0)
 }
+
+test "during a haul, the forecast follows the rest of it" {
+  var descent = Descent(plans.zigzag)
+  for _ in 0..120 { _ = descent.tick(true) }
+  descent.start_haul()
+  for _ in 0..30 { _ = descent.tick(true) }
+  paid_out = descent.dentist.rope.paid_out
+  for position in Forecast.of(descent).path {
+    _ = descent.tick(false)
+    expect descent.dentist.position() == position
+  }
+
+  expect descent.dentist.rope.paid_out == paid_out - 15_000
+}

@@ -13,6 +13,9 @@ import ./walk_in { WalkIn }
 type Tenths = Int where 0 <= it <= 25
 type Press = (Tenths, Tenths)
 
+// The ticks at which a haul is asked for. Most descents last about this long.
+type Ask = Int where 0 <= it <= 2400
+
 // Whether the button is down, for each tick.
 fn button_states(presses: [Press]) -> List<Bool> {
   tenth = ticks_per_second / 10
@@ -124,9 +127,10 @@ fn expect_natural_rope(descent: Descent) {
   for i, wrap in rope.route.wraps { expect not wrap.is_undone_by(sections[i + 1].to) }
 }
 
-fn expect_natural_play(plan: Plan, presses: [Press]) {
+fn expect_natural_play(plan: Plan, presses: [Press], asks: [Int] = []) {
   var descent = Descent(plan)
-  for is_holding in button_states(presses) {
+  for tick, is_holding in button_states(presses) {
+    if asks.has(tick) { descent.start_haul() }
     _ = descent.tick(is_holding)
     if descent.ending is not none { break }
 
@@ -155,12 +159,13 @@ fn landmarks(plan: Plan) -> List<Vector> {
   tips + plan.bumps.map(bump => vec2(bump.x, bump.y))
 }
 
-fn expect_no_hops(plan: Plan, presses: [Press]) {
+fn expect_no_hops(plan: Plan, presses: [Press], asks: [Int] = []) {
   var descent = Descent(plan)
   points = landmarks(plan)
   expect points.all(point => is_inside(descent.molar.tooth, point))
   var angles = points.map(point => angle_around(point, descent.dentist.rope.sections()))
-  for is_holding in button_states(presses) {
+  for tick, is_holding in button_states(presses) {
+    if asks.has(tick) { descent.start_haul() }
     _ = descent.tick(is_holding)
     sections = descent.dentist.rope.sections()
     for i, point in points {
@@ -195,6 +200,34 @@ test "however the button is pressed, a walk-in keeps the rules of the rope and t
   _ = refereed(plan, button_states(presses))
   expect_natural_play(plan, presses)
   expect_no_hops(plan, presses)
+}
+
+fn expect_fair_play(plan: Plan, presses: [Press], asks: [Int]) {
+  _ = refereed(plan, button_states(presses), asks: asks)
+  expect_natural_play(plan, presses, asks: asks)
+  expect_no_hops(plan, presses, asks: asks)
+}
+
+test "whenever hauls are asked for, a descent keeps the rules of the rope and the score" (
+  patient: Regular,
+  presses: [Press; 14],
+  asks: [Ask; 4],
+) {
+  set_time_limit(120s)
+  expect_fair_play(patient.plan(), presses, asks)
+}
+
+test "so does a walk-in's" (number: Number, presses: [Press; 14], asks: [Ask; 4]) {
+  set_time_limit(120s)
+  expect_fair_play(WalkIn(number).plan, presses, asks)
+}
+
+// These ways lead beneath overhangs and past tender spots, where random play seldom goes.
+test "two hauls in a row keep those rules, from anywhere on a perfect or a clumsy descent" {
+  set_time_limit(120s)
+  (patient, presses, _) = each([(Regular.cinder, perfect_presses(:cinder), 0)] + clumsy_descents)
+  first = 300 * each(1..=7)
+  expect_fair_play(patient.plan(), presses, [first, first + 60, first + 120, first + 400])
 }
 
 // Where the dentist is and how much rope is out, after each tick.

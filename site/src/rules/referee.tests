@@ -23,20 +23,32 @@ type Referee {
   flinches: Int = 0,
   last_flinch: Int = long_ago,
   ticks_without_rope: Int = 0,
+  hauls_used: Int = 0,
+  haul_started: Int = long_ago,
+  hauled: Int = 0,
 }
 
 // Plays a descent beside the model, and returns it once it ends or the button's states run out.
-pub fn refereed(plan: Plan, button_states: [Bool]) -> Descent {
+// A haul is asked for whenever the number of ticks so far is in `asks`.
+pub fn refereed(plan: Plan, button_states: [Bool], asks: [Int] = []) -> Descent {
   length = Int(plan.rope_meters) * 10_000
   rope =
     Rope.hang(carve(plan).tooth, at(0.0, -14.0), at(-70.0, 120.0), length) else panic("no room")
   var referee = Referee { plan, dentist: Dentist(rope, vec2(0.0, 0.0)) }
   var descent = Descent(plan)
-  for is_holding in button_states {
+  for tick, is_holding in button_states {
+    if asks.has(tick) {
+      descent.start_haul()
+      referee.ask_for_haul()
+    }
+
     _ = descent.tick(is_holding)
     referee.tick(is_holding)
     card = descent.scorecard
     expect descent.dentist.position() == referee.dentist.position()
+    expect descent.dentist.rope.paid_out == referee.dentist.rope.paid_out
+    expect (descent.hauls_left, descent.is_hauling())
+      == (2 - referee.hauls_used, referee.is_hauling())
     expect card.cleanings.map(cleaning => cleaning.cavity) == referee.cleaned
     expect (card.score, card.flinches, card.stars())
       == (referee.score, referee.flinches, referee.stars())
@@ -47,9 +59,31 @@ pub fn refereed(plan: Plan, button_states: [Bool]) -> Descent {
   descent
 }
 
+// Whether the next tick is part of a haul.
+fn Referee.is_hauling(self) -> Bool { @now < @haul_started + second }
+
+fn Referee.ask_for_haul(edit self) {
+  if @hauls_used == 2 or @is_hauling() or @now < @last_flinch + 59 { return }
+  if @dentist.rope.paid_out <= 10_000 or @ticks_without_rope > 0 { return }
+  @hauls_used += 1
+  @haul_started = @now
+  @hauled = 0
+}
+
+// The rope that's come back keeps up with two meters a second, to the grain.
+fn Referee.haul(edit self) {
+  before = @dentist.rope.paid_out
+  due = min((20_000 * (@now - @haul_started)).ceil_div(second) - @hauled, before - 10_000)
+  @dentist.haul(due)
+  expect @dentist.rope.paid_out == before - due
+  @hauled += due
+  if @dentist.rope.paid_out == 10_000 { @haul_started = long_ago }
+}
+
 fn Referee.tick(edit self, is_holding: Bool) {
+  is_hauling = @is_hauling()
   @now += 1
-  @dentist.tick(is_holding or @now < @last_flinch + second / 2)
+  if is_hauling { @haul() } else { @dentist.tick(is_holding or @now < @last_flinch + second / 2) }
   if @dentist.rope.paid_out == @dentist.rope.full_length { @ticks_without_rope += 1 }
   for number, cavity in @plan.cavities {
     if @cleaned.has(number) or @spot_within(cavity, 66.0) is none { continue }
@@ -66,6 +100,7 @@ fn Referee.tick(edit self, is_holding: Bool) {
     @flinches += 1
     @streak = 0
     @last_flinch = @now
+    @haul_started = long_ago
   }
 }
 
