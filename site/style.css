@@ -182,6 +182,33 @@ dl, dd { margin: 0 }
 .demonstration { bottom: 4.3rem; padding: 0.2rem 0.9rem; background: var(--mint); color: var(--ink) }
 .prompt.held { background: var(--rope); color: var(--ink) }
 
+/* This stands just above the X-ray, whose size comes from `paint_insets` in scene.stet. */
+.haul {
+  --x-ray-unit: clamp(0.6px, 100vmin / 520, 1.9px);
+  position: absolute;
+  right: 12px;
+  bottom: calc(22px + 142 * var(--x-ray-unit));
+  flex-direction: column;
+  gap: 0.1rem;
+  width: max(4.8rem, 100 * var(--x-ray-unit));
+  height: 4rem;
+  padding: 0;
+  border: 2px solid var(--ink);
+  border-radius: 18px;
+  background: var(--rope);
+  color: var(--ink);
+  font-size: 1rem;
+  font-weight: 800;
+  line-height: 1.1;
+  touch-action: none;
+}
+
+.haul span { display: flex; align-items: center; gap: 0.1rem }
+.haul small { color: inherit; font-size: 0.85rem }
+
+/* Even when it's dimmed, it has to be read, and to keep taps from reaching the canvas. */
+.haul[aria-disabled="true"] { border-color: #5d4566; background: var(--ink); color: #cdb8d4; opacity: 1; pointer-events: auto }
+
 /* The toolbar, and the help that it opens. */
 
 .toolbar { position: absolute; top: 1rem; right: 1rem; display: flex; gap: 0.4rem }

@@ -34,6 +34,10 @@ pub var focus = anchor
 // This is 0 when the camera shows the giant's whole head, and 1 when it's in the groove.
 pub var closeness = 0.0
 
+// The descent's clock doesn't start until the camera is in.
+pub live can_haul =
+  @is_playing and @closeness == 1.0 and not @is_demonstration and @descent.can_haul()
+
 // What has happened lately, and is still being shown.
 pub var recent: List<Burst> = []
 
@@ -77,6 +81,10 @@ pub fn demonstrate() {
 }
 
 pub fn is_button_down() -> Bool { @hand.is_holding(@descent.ticks, button.is_held) }
+
+pub fn haul() {
+  if @can_haul { @descent.start_haul() }
+}
 
 pub fn pause() { @is_paused = true }
 pub fn resume() { @is_paused = false }
@@ -136,7 +144,7 @@ fn tick() {
   if hold != :gripped and @descent.dentist.hold == :gripped { sound.twang() }
 }
 
-// The rope clicks once for each quarter of a meter that runs out.
+// The rope clicks once for each quarter of a meter that runs out or comes back.
 fn ratchet_notch() -> Int {
   @descent.dentist.rope.paid_out / (25 * grains_per_centimeter)
 }

@@ -83,7 +83,12 @@ fn Referee.haul(edit self) {
 fn Referee.tick(edit self, is_holding: Bool) {
   is_hauling = @is_hauling()
   @now += 1
-  if is_hauling { @haul() } else { @dentist.tick(is_holding or @now < @last_flinch + second / 2) }
+  if is_hauling {
+    @haul()
+  } else {
+    @dentist.tick(is_holding or @now < @last_flinch + second / 2)
+  }
+
   if @dentist.rope.paid_out == @dentist.rope.full_length { @ticks_without_rope += 1 }
   for number, cavity in @plan.cavities {
     if @cleaned.has(number) or @spot_within(cavity, 66.0) is none { continue }

@@ -29,10 +29,29 @@ pub view Gauges() {
       <dd>{@card.score.with_commas()}</dd>
     </div>
   </dl>
+  <HaulButton/>
   if game.is_demonstration { <p class="demonstration" role="status">"Demonstration"</p> }
   if prompt() is some(words) {
     <p class="prompt" class.held={game.is_button_down()}>{words}</p>
   }
+}
+
+// It acts as it's pressed, since a tap makes no click while another finger is down. So it only
+// heeds a click that has no pointer, as from Enter or a screen reader.
+view HaulButton() {
+  <button
+    class="haul"
+    aria-label="Haul"
+    aria-describedby="hauls-left"
+    aria-disabled={not game.can_haul}
+    on.pointerdown={if event.button == 0 { game.haul() }}
+    on.click={if event.click_count == 0 { game.haul() }}
+    on.keydown.enter={if event.repeat { event.prevent_default() }}
+    on.contextmenu.prevent={}
+  >
+    <span><Icon name={icons.arrow_up}/>"Haul"</span>
+    <small id="hauls-left">"{game.descent.hauls_left} left"</small>
+  </button>
 }
 
 view Flinches(count: Int) {
@@ -46,6 +65,7 @@ view Flinches(count: Int) {
 fn prompt() -> Str? {
   if game.descent.ending is not none or game.closeness < 1.0 { return none }
   if game.descent.dentist.rope.spare() == 0 { return "Out of rope. Last swing!" }
+  if game.descent.is_hauling() { return "Winding in" }
   if game.is_demonstration {
     return if game.is_button_down() { "Button down" } else { "Button up" }
   }

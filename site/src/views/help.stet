@@ -3,7 +3,7 @@ import widgets/dialog { Dialog }
 import widgets/shortcuts
 import ../commands
 import ../game
-import ../rules/descent { flinch_limit }
+import ../rules/descent { flinch_limit, hauls_per_descent }
 import ../rules/numbers { last_number }
 import ../rules/scorecard { cavity_points, longest_streak, streak_seconds }
 
@@ -12,10 +12,15 @@ pub view Help() {
     <h2 tabindex="-1" autofocus>"How to play"</h2>
     <ul>
       <li>
-        <b>"Hold"</b>" the mouse, a finger, Space or ↓ to let the rope run. It never winds back in."
+        <b>"Hold"</b>" the mouse, a finger, Space or ↓ to let the rope run."
       </li>
       <li>
         <b>"Let go"</b>" in midair to swing. The faster you fall, the harder you whip around."
+      </li>
+      <li>
+        <b>"Haul"</b>
+        " with ↑ or the Haul button to wind in up to two meters of rope, which you can "
+        "let out again. Each descent has {hauls_per_descent} hauls, and they cost no points."
       </li>
       <li>
         <b>"The dots"</b>" show where letting go would take you. They turn green if you’d reach a "

@@ -6,6 +6,8 @@ import ../sound
 pub view Toolbar() {
   <div class="toolbar">
     for command in commands.available key command.label {
+      // Hauling has a button of its own, where a thumb can reach it.
+      if command.id == :haul { continue }
       <button
         class="icon"
         aria-label={command.label}
@@ -15,6 +17,7 @@ pub view Toolbar() {
         on.click={commands.run(command.id)}
       >
         match command.id {
+          :haul => {}
           :restart => <Icon name={icons.rotate_ccw}/>
           :leave => <Icon name={icons.users}/>
           :help => <Icon name={icons.circle_question_mark}/>
