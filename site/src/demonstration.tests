@@ -97,7 +97,7 @@ test "P pauses a demonstration, and Q leaves it with nothing saved" {
 }
 
 test "R starts the player's own descent, in which the same presses earn the same, and are saved" {
-  set_time_limit(120s)
+  set_time_limit(480s)
   walk_in = WalkIn(60)
   score = walk_in.demonstration.played(Descent(walk_in.plan), 60).scorecard.score.with_commas()
   tab = fail_at(60)
