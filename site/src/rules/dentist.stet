@@ -73,6 +73,9 @@ pub fn Dentist.outward(self) -> Vector {
 }
 
 fn Dentist.fly(edit self, least_slack: Size) {
+  claim @rope.paid_out >= old @rope.paid_out
+  claim old @hold == :running or @rope.paid_out == old @rope.paid_out
+
   @accelerate()
   @move_toward(@rebound(@position() + @velocity * tick_seconds), least_slack)
 }

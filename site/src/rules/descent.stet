@@ -71,6 +71,8 @@ pub type Descent {
   claim if @is_hauling() { @dentist.rope.paid_out > shortest_rope }
 
 pub fn Descent.new(plan: Plan) -> Descent {
+  claim result.hauls_left == 2 and not result.is_hauling()
+
   molar = carve(plan)
   length = Int(plan.rope_meters) * 100 * grains_per_centimeter
   rope = Rope.hang(molar.tooth, Point.nearest(anchor), Point.nearest(first_position), length)
