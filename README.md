@@ -47,24 +47,26 @@ Dice that are seeded by the number lay out the ledges and bumps. A scout then sw
 
 Most such drafts are poor, and sifting them is too slow for a phone. So slow/choose_drafts.stet has done that once, and rules/drafts.txt says which draft each number gets. The page makes that one draft, and checks it before anyone plays it.
 
-**A change to the physics, or to how teeth are carved or drafted, changes teeth that people have records on and have shared.** Two tests in rules/walk_in.tests are there to catch that.
+**A change to the physics, or to how teeth are carved or drafted, changes teeth that people have records on and have shared.** Three tests in rules/walk_in.tests, and one in rules/patients.tests, are there to catch that.
 
 ## The rules that it keeps
 
 The rope lives on a grid of whole numbers, a tenth of a millimeter apart. The physics uses floats, and can only propose where the rope's end should go.
 
-These are proved of every tick of a descent, on any tooth, however the button is pressed.
+These are proved of every tick of a descent, on any tooth, however the button is pressed and whenever a haul is asked for.
 
 | Rule | What's proved |
 |-|-|
 | The rope never cuts through the tooth. | The rope is in one piece from the anchor to the dentist, and no section of it crosses or touches an edge of the enamel. Between one tick and the next, its end passes through no enamel, and it doesn't hop to the other side of a bump. The droop that's drawn when it's slack is in one piece too, touches no edge and hops no bump. |
 | It's the same tooth throughout. | The edges that the rope is checked against are just the sides of the molar's outlines, and they never change. |
-| Its stretched sections never total more than the length paid out. | That holds with each section's length rounded up. No more is paid out than there is, and none ever comes back. It only runs while the button is held, or for half a second after a flinch. |
+| Its stretched sections never total more than the length paid out. | That holds with each section's length rounded up. No more is paid out than there is. It only runs while the button is held, or for half a second after a flinch, and never during a haul. |
+| Rope only comes back during a haul, and no descent has more than two. | A descent starts with two and never gains one. Starting a haul uses one up. A haul lasts a second at most, takes in no more than two meters a second, and leaves at least a meter out. |
 | It unwraps from ridges in the reverse order that it wrapped. | A tick takes off only the newest wraps, and only those that the dentist has swung back past. The older ones stay as they were, and so does the anchor. |
 | Each cavity scores once. | No cavity is on the scorecard twice, nothing ever comes off it, and the score is the sum of what's on it. The cleanings that the page is told to show are just those that were scored. |
 
 It's also proved that:
 
+- Asking for a haul starts one, and leaves the scorecard as it was, unless none is left, a haul or a slip is under way, only a meter is out, the rope has run out or the descent has ended. Then it changes nothing. A flinch ends a haul.
 - Flinches are at least two seconds apart, and none is ever taken off the count.
 - A descent ends as spotless just when every cavity is clean, and otherwise as spat out just when the third flinch comes. Nothing changes once it has ended.
 - Each star is given just when it's earned.
@@ -77,7 +79,8 @@ It's also proved that:
 
 - Staying out of the tooth, hopping nothing and staying within the length paid out are checked on every move, and a move that would break one is refused. A droop is checked too, and drawn straight if it fails. The proof is that nothing gets around those checks, so a rope that never moved would pass.
 - A hop is found by counting how often the rope goes around one corner of each solid part. That this count is right is only tested. That one corner can stand for a whole part is argued in rope.stet, and isn't proved.
-- The table's rules bind every method of `Descent`, including any that's added later, except for when the rope runs and what the page is told, which are claimed of `tick` alone. So are the flinches' timing and the endings. None of them stops code from replacing the whole descent, or a plain function in descent.stet from changing one. The compiler checks that a frame doesn't call `Descent.new`, other than through the function that makes the page's first one.
+- The table's rules bind every method of `Descent`, including any that's added later, except for when the rope runs, a haul's countdown and its last meter, and what the page is told, which are claimed of `tick` alone. So are the flinches' timing and the endings. None of them stops code from replacing the whole descent, or a plain function in descent.stet from changing one. The compiler checks that a frame doesn't call `Descent.new`, other than through the function that makes the page's first one.
+- The claims only limit what a haul takes in, so one that took in nothing would pass. That it takes its full length is only tested. So is the page's refusal of a haul before the descent begins, while paused and in a demonstration.
 - Each walk-in is checked as it's made: its demonstration earns three stars within 55 seconds, holding from the very start earns none, and it has the right number of each part, with its spots in their places. The proof is that no walk-in gets around that check. One that failed would be a panic, and that none does is only tested.
 - The compiler checks that only one function enters results. That the page gives it the right patient and descent, and knows a demonstration from the player's own, is only tested.
 - A second in these rules is 120 ticks. That the page plays them at that rate is only tested, at two frame rates.
@@ -86,6 +89,8 @@ It's also proved that:
 ### What's only tested
 
 - The rope starts outside the enamel, catches on each ridge that it sweeps into, and lets go when the dentist swings back past it. Generated play on the five teeth finds no rope inside the enamel, no hop over a bump or a ledge, and no dentist stopped by a refused move.
+- The same holds with hauls, on the five teeth and on walk-ins. Each haul there takes in just what it should on every tick, even where it drags the dentist around a ledge or a bump.
+- A descent with no haul plays as it did before there were hauls. Eight descents are pinned to a tenth of a millimeter, and nine demonstrations to the press.
 - Each regular can be given three stars in one descent.
 - All 9,999 walk-ins keep the promises above about the tooth and the demonstration's presses, and none strands the dentist. slow/every_walk_in.sh tries each, and `stet test` tries six, along with generated play on others.
 - Just holding earns no star on any walk-in, whichever of 67 moments the hold begins at. The drafts were chosen by 61 of those, one for each twentieth of a second of the first swing, with a cavity to spare. A hold that begins at some other moment could still be lucky on a rare tooth.
@@ -94,7 +99,7 @@ It's also proved that:
 - Which cavities and tender spots are touched, the points and streaks, how long a slip lasts, that numbness wears off, and the other three endings. Descents on the five teeth are compared, tick by tick, with a plain model in rules/referee.tests.
 - The carving of the teeth, the physics and the dotted line.
 - The camera pans sideways to keep the dentist, and the groove nearby, on the screen and clear of the gauges.
-- The whole report is in view on sixteen sizes of screen, down to 320 by 568 either way up. So is the whole waiting room, with all five regulars and the walk-ins.
+- The whole report is in view on sixteen sizes of screen, down to 320 by 568 either way up. So is the whole waiting room, with all five regulars and the walk-ins. So are the gauges and the Haul button, which covers none of them.
 - The controls, reading a number, the player's own date, links, the figures on the page, saving, and a few pixels of the picture. For each regular, the enamel that's painted near the top of the groove is compared with the tooth that the rope is checked against.
 
 The tests run the sounds, but nothing checks what they sound like. How long a walk-in takes to make was only measured by hand: typically 0.16 s, and at most 0.7 s of all 9,999, as JavaScript on a busy server. It hasn't been timed on a phone.
@@ -103,6 +108,7 @@ The tests run the sounds, but nothing checks what they sound like. How long a wa
 
 - The solid tooth is the white enamel. The darker groove is behind the dentist, who swings in front of it.
 - A grip starts a swing 1.4 times as fast as the fall. Without that kick, the undersides were almost out of reach.
+- The Haul button stands just above the X-ray, under the right thumb, and carries the count of hauls so that a phone needs no fifth gauge.
 - The page uses Stet's look, icons, dialog, shortcuts and tooltips. It leaves out toasts, since points are shown on the canvas where they're won, and a link that has to be copied by hand must stay up. It leaves out tabs in the waiting room, so that the regulars and the walk-ins are in view together.
 - To fit a phone, the waiting room drops the regulars' complaints, and on the smallest screens its opening sentence.
 - A walk-in's best is saved beside the regulars', under a key such as `walkin-417`, so a tab that still has the old page keeps it.
