@@ -53,37 +53,39 @@ Most such drafts are poor, and sifting them is too slow for a phone. So slow/cho
 
 The rope lives on a grid of whole numbers, a tenth of a millimeter apart. The physics uses floats, and can only propose where the rope's end should go.
 
-These are proved of every tick of a descent, on any tooth, however the button is pressed and whenever a haul is asked for.
+A descent moves in ticks, 120 to a second. These rules are proved of every tick, on any tooth, however the button is pressed and whenever a haul is asked for.
 
 | Rule | What's proved |
 |-|-|
 | The rope never cuts through the tooth. | The rope is in one piece from the anchor to the dentist, and no section of it crosses or touches an edge of the enamel. Between one tick and the next, its end passes through no enamel, and it doesn't hop to the other side of a bump. The droop that's drawn when it's slack is in one piece too, touches no edge and hops no bump. |
 | It's the same tooth throughout. | The edges that the rope is checked against are just the sides of the molar's outlines, and they never change. |
-| Its stretched sections never total more than the length paid out. | That holds with each section's length rounded up. No more is paid out than there is. It only runs while the button is held, or for half a second after a flinch, and never during a haul. |
-| Rope only comes back during a haul, and no descent has more than two. | A descent starts with two and never gains one. Starting a haul uses one up. A haul lasts a second at most, takes in no more than two meters a second, and leaves at least a meter out. |
+| Its stretched sections never total more than the length paid out. | That holds with each section's length rounded up. No more is paid out than there is. The rope only runs while the button is held, or for half a second after a flinch, and never during a haul. |
+| Rope only comes back during a haul, and no descent has more than two. | A descent starts with two and never gains one. Starting a haul uses one up. A haul lasts a second at most, takes in two meters at most, and leaves at least a meter out. Its speed, two meters a second, is only tested. |
 | It unwraps from ridges in the reverse order that it wrapped. | A tick takes off only the newest wraps, and only those that the dentist has swung back past. The older ones stay as they were, and so does the anchor. |
 | Each cavity scores once. | No cavity is on the scorecard twice, nothing ever comes off it, and the score is the sum of what's on it. The cleanings that the page is told to show are just those that were scored. |
 
 It's also proved that:
 
-- Asking for a haul starts one, and leaves the scorecard as it was, unless none is left, a haul or a slip is under way, only a meter is out, the rope has run out or the descent has ended. Then it changes nothing. A flinch ends a haul.
+- Asking for a haul changes nothing if none is left, a haul or a slip is under way, only a meter is out, the rope has run out or the descent has ended. Otherwise it starts one, which leaves the scorecard as it was.
+- A flinch ends a haul.
 - Flinches are at least two seconds apart, and none is ever taken off the count.
 - A descent ends as spotless just when every cavity is clean, and otherwise as spat out just when the third flinch comes. Nothing changes once it has ended.
 - Each star is given just when it's earned.
-- Entering a result never lowers a best score or its stars, and counts as a new best just when it raises the score. It changes no other patient's best.
-- A descent has a result to enter just when it's the player's own and has ended, and that's the score and stars on its scorecard.
-- The rule that says whether the button is down follows the script in a demonstration, whatever the player presses.
+- Recording a result never lowers a best score or its stars, and counts as a new best just when it raises the score. It changes no other patient's best.
+- A descent has a result to record just when it's the player's own and has ended. That result is the score and stars on its scorecard.
+- In a demonstration, the button follows the demonstration's presses, whatever the player does.
 - Today's number follows from the date as described above.
 
 ### Where the proofs stop
 
 - Staying out of the tooth, hopping nothing and staying within the length paid out are checked on every move, and a move that would break one is refused. A droop is checked too, and drawn straight if it fails. The proof is that nothing gets around those checks, so a rope that never moved would pass.
 - A hop is found by counting how often the rope goes around one corner of each solid part. That this count is right is only tested. That one corner can stand for a whole part is argued in rope.stet, and isn't proved.
-- The table's rules bind every method of `Descent`, including any that's added later, except for when the rope runs, a haul's countdown and its last meter, and what the page is told, which are claimed of `tick` alone. So are the flinches' timing and the endings. None of them stops code from replacing the whole descent, or a plain function in descent.stet from changing one. The compiler checks that a frame doesn't call `Descent.new`, other than through the function that makes the page's first one.
-- The claims only limit what a haul takes in, so one that took in nothing would pass. That it takes its full length is only tested. So is the page's refusal of a haul before the descent begins, while paused and in a demonstration.
+- Some rules are proved of ticks alone: when the rope runs, a haul's countdown and its last meter, what the page is told, the time between flinches, and the endings. That starting a haul doesn't move the clock, end the giant's numbness or end the descent is only tested.
+- The table's other rules bind every method of `Descent`, including any that's added later. No rule stops code from replacing the whole descent, or a plain function in descent.stet from changing one. The compiler does check that playing a frame never makes a new descent, apart from the page's first.
+- A haul that took in nothing, or its whole two meters at once, would pass the proofs. That it takes in its full length at a steady speed is only tested. So is the page's refusal of a haul before the descent begins, while paused and in a demonstration.
 - Each walk-in is checked as it's made: its demonstration earns three stars within 55 seconds, holding from the very start earns none, and it has the right number of each part, with its spots in their places. The proof is that no walk-in gets around that check. One that failed would be a panic, and that none does is only tested.
-- The compiler checks that only one function enters results. That the page gives it the right patient and descent, and knows a demonstration from the player's own, is only tested.
-- A second in these rules is 120 ticks. That the page plays them at that rate is only tested, at two frame rates.
+- The compiler checks that only one function records results. That the page gives it the right patient and descent, and knows a demonstration from the player's own, is only tested.
+- That the page plays 120 ticks a second is only tested, at two frame rates.
 - No claim says what's painted, and none rules out a panic or says that a descent ends.
 
 ### What's only tested
