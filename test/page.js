@@ -52,3 +52,16 @@ async function middleOf(selector, text) {
   const box = element.getBoundingClientRect()
   return { x: box.x + box.width / 2, y: box.y + box.height / 2 }
 }
+
+// Each line of text that's drawn inside an element, with its box and its parent.
+function wordsIn(element) {
+  const walker = document.createTreeWalker(element, NodeFilter.SHOW_TEXT), words = []
+  while (walker.nextNode()) {
+    const { data: text, parentElement: parent } = walker.currentNode
+    if (!text.trim() || parent.closest(".sr-only")) continue
+    const range = new Range()
+    range.selectNode(walker.currentNode)
+    for (const box of range.getClientRects()) if (box.width > 0) words.push({ text, box, parent })
+  }
+  return words
+}

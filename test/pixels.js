@@ -53,3 +53,28 @@ function barTenths() {
   const along = shades({ x: box.x, y: box.y + box.height / 2, width: box.width, height: 0.1 })
   return Math.round(10 * along.filter(shade => contrast(shade, background) >= 3).length / along.length)
 }
+
+// The words in view that have less contrast than 4.5 to 1 with what's behind them.
+function unreadableWords() {
+  const top = all(".help")[0] ?? document.body
+  const fields = all("input", top).map(field => {
+    const { x, y, width, height } = field.getBoundingClientRect()
+    return { text: field.value || field.placeholder, box: new DOMRect(x + 6, y + 6, width - 12, height - 12) }
+  })
+  return [...wordsIn(top), ...fields].filter(({ box }) => strongestContrast(box) < 4.5).map(({ text }) => text)
+}
+
+// The rows of stars or flinches that aren't painted as their label says, as in "1 of 3 stars".
+function falseMarks() {
+  const rows = ":is(.stars, .flinches)"
+  const painted = marks(rows)
+  return all(rows).flatMap(({ ariaLabel }, place) =>
+    painted[place] == "●".repeat(parseInt(ariaLabel)).padEnd(3, "○") ? [] : [`${ariaLabel} as ${painted[place]}`])
+}
+
+// The toolbar's buttons whose icons can't be made out.
+const faintIcons = () =>
+  all(".toolbar svg").filter(icon => strongestContrast(icon.getBoundingClientRect()) < 3).map(icon => icon.parentNode.ariaLabel)
+
+const contrastOf = selector => strongestContrast(all(selector)[0].getBoundingClientRect())
+const arePressed = selector => all(selector).map(button => button.ariaPressed == "true")
