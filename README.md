@@ -11,7 +11,7 @@ A game on a 2D canvas. A tiny dentist hangs from a toothpick on top of a giant's
 - If any of the saved records can't be read, every best starts again, and the player isn't told. The old text is kept under `molar.records.unread`.
 - A phone lists every patient's stars, but only the chosen patient's score.
 - Only the main mouse button starts the rope, but it then runs until every mouse button is up.
-- R starts over, Q goes back to the patients, P pauses for help, and M mutes.
+- R starts over, Q goes back to the patients, P pauses for help, and M mutes. The toolbar's buttons do the same. Every button takes a tap while another finger is holding. Apart from Haul, each acts as the finger lifts, unless it has slid off.
 - In a high-contrast theme, earned stars and spent flinches are solid, and the rest are hollow. The chosen patient and a pressed Mute have the theme's highlight, and a dimmed Haul has a dashed edge. The picture keeps its own colors.
 
 It's written in Stet, whose pages are experimental, and has only been tried in Chromium.
@@ -105,6 +105,7 @@ It's also proved that:
 - The camera pans sideways to keep the dentist, and the groove nearby, on the screen and clear of the gauges.
 - The whole report is in view on sixteen sizes of screen, down to 320 by 568 either way up. So is the whole waiting room, with all five regulars and the walk-ins. So are the gauges and the Haul button, which covers none of them.
 - With forced colors, light and dark, the words on each screen have a contrast of at least 4.5 to 1, and the stars, the flinches and the rope's bar are painted as they should be. That's read from screenshots of Chromium's emulation, and hasn't been tried on Windows.
+- A second finger's tap on each button does what a click does. Touch was only simulated.
 - The controls, reading a number, the player's own date, links, the figures on the page, saving, and a few pixels of the picture. For each regular, the enamel that's painted near the top of the groove is compared with the tooth that the rope is checked against.
 
 The tests run the sounds, but nothing checks what they sound like. How long a walk-in takes to make was only measured by hand: typically 0.16 s, and at most 0.7 s of all 9,999, as JavaScript on a busy server. It hasn't been timed on a phone.
@@ -123,6 +124,6 @@ The tests run the sounds, but nothing checks what they sound like. How long a wa
 It's all in site/src, but for the two slow jobs in slow/ and the scripts in test/. Those scripts drive Chromium themselves, for the settings that a Stet test can't change.
 
 - rules/ has no vars or views. Start with rope.stet, then route.stet, dentist.stet and descent.stet. The regulars' teeth are in plans.stet, and a change to them or to the physics needs new winning and losing presses in the tests. A walk-in's comes from walk_in.stet, by way of layout.stet, scout.stet and decay.stet.
-- game.stet has the state, and button.stet and commands.stet have the input. reception.stet picks the patient.
+- game.stet has the state, and button.stet, commands.stet and taps.stet have the input. reception.stet picks the patient.
 - stage.stet runs the frames, and scene.stet puts each together from the pictures in paint/.
 - views/ has what's shown over the canvas.

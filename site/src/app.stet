@@ -7,6 +7,7 @@ import ./views/toolbar { Toolbar }
 import ./game
 import ./rules/records { Records }
 import ./stage { Stage }
+import ./taps
 import ./views/gauges { Gauges }
 import ./views/menu { Menu }
 import ./views/report { Report }
@@ -17,7 +18,12 @@ with Copier = BrowserCopier {}
 claim never uses Records.enter except [game.save_result]
 
 view Page() {
-  <main class="light" on.keydown={press_key(event)} on.keyup={release_key(event)}>
+  <main
+    class="light"
+    on.keydown={press_key(event)}
+    on.keyup={release_key(event)}
+    on.mount={taps.listen()}
+  >
     <Stage/>
     match game.phase {
       :choosing => <Menu/>

@@ -1,12 +1,12 @@
-import test_tabs { BoundingBox, BrowserTab, css, wait }
+import test_tabs { BrowserTab, css, wait }
 import ./player {
   canvas, chosen, descend, hold_to_the_end, is_rope_running, open_game, play, readings,
 }
 
 with test_tabs
 
-fn open_phone(address: Str = "/", browser: Str = "tab") -> BrowserTab {
-  tab = open_game(address: address, browser: browser)
+fn open_phone() -> BrowserTab {
+  tab = open_game()
   tab.resize(390, 664)
   tab
 }
@@ -83,53 +83,60 @@ type Place = waiting_room | descent | help | report
 // The last three say when another finger is on the screen.
 type Way = mouse | lone_tap | held_throughout | lifted_during | landed_during
 
-const page = css("main")
-
-fn open_at(place: Place, browser: Str) -> BrowserTab {
-  tab = open_phone(address: "/?walkin=9998", browser: browser)
+// Starts again with nothing saved, and goes to this place. Returns the element that holds its
+// buttons.
+fn go_to(tab: BrowserTab, place: Place) -> Text {
+  for key in tab.stored_keys(:local) { tab.store(:local, key, none) }
+  tab.visit("/?walkin=9998")
   if place == :waiting_room { tab.type("Walk-in number", "60") } else { descend(tab) }
-  if place == :descent { play(tab, [(0, 5)]) }
-  if place == :help { tab.press("p") }
-  if place == :report { hold_to_the_end(tab) }
-  tab
-}
+  match place {
+    :waiting_room => {}
+    :descent => play(tab, [(0, 5)])
+    :help => tab.press("p")
+    :report => hold_to_the_end(tab)
+  }
 
-fn buttons(tab: BrowserTab, place: Place) -> List<BoundingBox> {
-  tab.bounding_boxes(css(if place == :help { ".help button" } else { "button" }))
+  if place == :help { ".help" } else { "main" }
 }
 
 // What the page shows a little after one press of a button.
-fn outcome(place: Place, button: Int, way: Way) -> Text {
-  tab = open_at(place, "{button} {way.name}")
-  box = buttons(tab, place)[button]
-  (x, y) = (box.x + box.width / 2.0, box.y + box.height / 2.0)
+fn outcome(tab: BrowserTab, place: Place, button: Int, way: Way) -> Text {
+  holder = go_to(tab, place)
+  (area, box) = (css(holder), tab.bounding_boxes(css("{holder} button"))[button])
+  corner = tab.bounding_box(area)
+  (x, y) = (box.x + box.width / 2.0 - corner.x, box.y + box.height / 2.0 - corner.y)
   if way == :mouse {
-    tab.point_at(page, x, y)
+    tab.point_at(area, x, y)
     tab.pointer_down()
     tab.pointer_up()
-    tab.point_at(page, 5.0, 200.0)
   } else {
-    if way is :held_throughout | :lifted_during { tab.finger_down(page, 5.0, 200.0) }
-    tab.finger_down(page, x, y, finger: 2)
-    if way == :landed_during { tab.finger_down(page, 5.0, 200.0) }
+    if way is :held_throughout | :lifted_during { tab.finger_down(area, 5.0, 200.0) }
+    tab.finger_down(area, x, y, finger: 2)
+    if way == :landed_during { tab.finger_down(area, 5.0, 200.0) }
     if way == :lifted_during { tab.finger_up() }
     tab.finger_up(finger: 2)
     if way is :held_throughout | :landed_during { tab.finger_up() }
   }
 
-  wait(500ms)
+  wait(200ms)
   shown = "{tab.screen()} with {tab.count(css(".prompt.held"))} holding"
-  tab.close()
+
+  // Random gives another number each time.
+  if chosen(tab) is [name] and name.starts_with("No. ") and name != "No. 9,998" {
+    return shown.replace(name, "Another number")
+  }
+
   shown
 }
 
 fn expect_taps_like_clicks(place: Place, ways: [Way]) {
-  tab = open_at(place, "counting")
-  count = buttons(tab, place).size
-  tab.close()
-  for button in 0..count {
-    clicked = outcome(place, button, :mouse)
-    for way in ways { expect (way, outcome(place, button, way)) == (way, clicked) }
+  tab = open_phone()
+  tab.set_reduced_motion(true)
+  for button in 0..tab.count(css("{go_to(tab, place)} button")) {
+    clicked = outcome(tab, place, button, :mouse)
+    for way in ways {
+      expect (way, outcome(tab, place, button, way)) == (way, clicked)
+    }
   }
 }
 
@@ -141,6 +148,41 @@ test "in a descent and its help, a tap on any button does what a click does, wha
 test "so does a second finger's tap on any button of the waiting room or a report" {
   set_time_limit(600s)
   expect_taps_like_clicks(each(Place.waiting_room, Place.report), [:held_throughout])
+}
+
+test "a second finger's tap counts when both fingers have drifted, as real ones do" {
+  set_time_limit(120s)
+  tab = fall()
+  tab.finger_move(canvas, 160.0, 300.0)
+  put_second_finger_on(tab, "Mute")
+  tab.finger_move("Mute", 26.0, 26.0, finger: 2)
+  tab.finger_up(finger: 2)
+  expect is_muted(tab) and is_rope_running(tab)
+}
+
+test "a pinch that begins and ends on a button doesn't press it" {
+  set_time_limit(120s)
+  tab = open_phone()
+  brine = css(".patients button", showing: "Captain Brine")
+  tab.finger_down(css("h1"), 20.0, 10.0)
+  put_second_finger_on(tab, brine)
+  tab.finger_move(css("h1"), 20.0, -150.0)
+  tab.finger_up(finger: 2)
+  tab.finger_up()
+  expect chosen(tab) == ["Old Bramble"]
+}
+
+test "a finger doesn't press a button that appears beneath it" {
+  set_time_limit(120s)
+  tab = open_phone()
+  wait(1s)
+  brine = tab.bounding_box(css(".patients b", text: "Captain Brine"))
+  tab.press("p")
+  help = tab.bounding_box(css(".help"))
+  tab.finger_down(css(".help"), brine.x + 10.0 - help.x, brine.y + 10.0 - help.y)
+  tap_with_second_finger(tab, "Got it")
+  tab.finger_up()
+  expect not tab.is_visible("Got it") and chosen(tab) == ["Old Bramble"]
 }
 
 test "a second finger that slides off a button presses nothing" {

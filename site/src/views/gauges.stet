@@ -36,8 +36,8 @@ pub view Gauges() {
   }
 }
 
-// It acts as it's pressed, since a tap makes no click while another finger is down. So it only
-// heeds a click that has no pointer, as from Enter or a screen reader.
+// It acts as it's pressed, so it only heeds a click that has no pointer, as from Enter or a screen
+// reader.
 view HaulButton() {
   <button
     class="haul"
