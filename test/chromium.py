@@ -6,10 +6,19 @@ import http.server
 import json
 import os
 import pathlib
+import re
 import shutil
 import subprocess
 import tempfile
 import threading
+
+
+def promised_screens():
+    """The sizes that README.md promises, from the list that the Stet tests use."""
+    listed = pathlib.Path("site/src/player.tests").read_text().split("const screens")[1].split("]")[0]
+    screens = [(int(width), int(height)) for width, height in re.findall(r"(\d+), (\d+)", listed)]
+    assert len(screens) >= 16
+    return screens
 
 
 class Site(http.server.SimpleHTTPRequestHandler):
