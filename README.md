@@ -104,6 +104,7 @@ It's also proved that:
 - The carving of the teeth, the physics and the dotted line.
 - The camera pans sideways to keep the dentist, and the groove nearby, on the screen and clear of the gauges.
 - The whole report is in view on sixteen sizes of screen, down to 320 by 568 either way up. So is the whole waiting room, with all five regulars and the walk-ins. So are the gauges and the Haul button, which covers none of them.
+- On those screens, the help's words scroll above "Got it", which stays in view.
 - With forced colors, light and dark, the words on each screen have a contrast of at least 4.5 to 1, and the stars, the flinches and the rope's bar are painted as they should be. That's read from screenshots of Chromium's emulation, and hasn't been tried on Windows.
 - A second finger's tap on each button does what a click does. Touch was only simulated.
 - The controls, reading a number, the player's own date, links, the figures on the page, saving, and a few pixels of the picture. For each regular, the enamel that's painted near the top of the groove is compared with the tooth that the rope is checked against.

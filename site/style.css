@@ -225,11 +225,21 @@ dl, dd { margin: 0 }
 .toolbar svg { width: 1.25rem; height: 1.25rem }
 .toolbar button:hover { background: #5d4566 }
 
-.help { border: 3px solid var(--ink); border-radius: 22px; background: var(--paper); color: var(--ink) }
-.help h2 { font-size: 1.5rem; font-weight: 900; outline: none }
+.help {
+  flex-direction: column;
+  padding: 0;
+  border: 3px solid var(--ink);
+  border-radius: 22px;
+  background: var(--paper);
+  color: var(--ink);
+}
+
+.help[open] { display: flex }
+.help .words { margin: 1.5rem 0 0; padding-inline: 1.5rem; overflow-y: auto; overscroll-behavior: contain }
+.help h2 { margin: 0 0 1rem; font-size: 1.5rem; font-weight: 900; outline: none }
 .help ul { display: grid; gap: 0.6rem; padding: 0; list-style: none }
-.help dl { margin-block: 1rem }
-.help button { position: sticky; bottom: 0; width: 100% }
+.help dl { margin-top: 1rem }
+.help button { flex: none; margin: 1rem 1.5rem 1.5rem }
 
 @media (orientation: portrait), (max-height: 560px) {
   .clipboard { gap: 0.5rem; padding: 1rem 1rem 0 }
