@@ -85,6 +85,9 @@ class Tab:
         size = {"width": width, "height": height, "deviceScaleFactor": density}
         self.send("Emulation.setDeviceMetricsOverride", mobile=False, **size)
 
+    def set_font_size(self, pixels):
+        self.send("Page.setFontSizes", fontSizes={"standard": pixels})
+
     def force_colors(self, theme):
         features = {"forced-colors": "active", "prefers-color-scheme": theme}
         self.send("Emulation.setEmulatedMedia", features=[{"name": n, "value": v} for n, v in features.items()])

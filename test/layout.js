@@ -35,3 +35,64 @@ async function footFaults(cardSelector, buttonSelector, shares) {
   scrollCard(card, 0)
   return faults
 }
+
+// Both of these allow half a pixel for rounding.
+const isAcross = (box, outer) => box.left > outer.left - 0.5 && box.right < outer.right + 0.5
+const isInside = (box, outer) => isAcross(box, outer) && box.top > outer.top - 0.5 && box.bottom < outer.bottom + 0.5
+const overlap = (a, b) => a.left < b.right && b.left < a.right && a.top < b.bottom && b.top < a.bottom
+const nameOf = element => element.ariaLabel ?? (element.className || element.textContent.replace(/\d/g, ""))
+
+// These have to be on the screen and apart, with their words and icons inside them.
+function crowdingFaults(selector) {
+  const parts = all(selector), screen = new DOMRect(0, 0, innerWidth, innerHeight), faults = []
+  for (const [place, part] of parts.entries()) {
+    const box = boxOf(part), contents = [...wordsIn(part).map(word => word.box), ...all("svg", part).map(boxOf)]
+    if (!isInside(box, screen)) faults.push(`${nameOf(part)} runs off the screen`)
+    if (!contents.every(inner => isAcross(inner, box))) faults.push(`${nameOf(part)} is too narrow`)
+    for (const other of parts.slice(0, place)) {
+      if (overlap(box, boxOf(other))) faults.push(`${nameOf(part)} overlaps ${nameOf(other)}`)
+    }
+  }
+  return faults
+}
+
+const descentFaults = () => [
+  ...crowdingFaults(".gauges, .toolbar button, .prompt, .demonstration, .haul"),
+  ...crowdingFaults(".gauges > div"),
+]
+
+function reportFaults() {
+  const card = all(".report")[0]
+  const hidden = all("h1, p, .stars, dt, dd, button", card).filter(part => !whollyShows(part))
+  return [
+    ...crowdingFaults(".report, .toolbar button"),
+    ...crowdingFaults(".report button, .report dl > div, .verdict .stars"),
+    ...hidden.map(part => `${nameOf(part)} is hidden`),
+    ...(card.scrollHeight > card.clientHeight || card.scrollWidth > card.clientWidth ? ["it scrolls"] : []),
+  ]
+}
+
+// A card that may scroll up and down has to bring each of its words and controls into view that way.
+function reachFaults(selector) {
+  const card = all(selector)[0], faults = []
+  if ([card, ...all("div", card)].some(part => part.scrollWidth > part.clientWidth)) faults.push("it's too wide")
+  const unseen = new Set([...wordsIn(card).keys(), ...all("button, input", card)])
+  for (let step = 0; step <= 100 && unseen.size > 0; step++) {
+    scrollCard(card, step / 100)
+    const words = wordsIn(card)
+    for (const thing of unseen) {
+      const { parent, box } = words[thing] ?? { parent: thing }
+      if (whollyShows(parent, box)) unseen.delete(thing)
+    }
+  }
+
+  scrollCard(card, 0)
+  return [...faults, ...[...unseen].map(thing => `${wordsIn(card)[thing]?.text ?? nameOf(thing)} can't be reached`)]
+}
+
+// Plays on to the report, and returns each fault that any frame had.
+async function playToReport() {
+  const faults = []
+  await playUntil(".report:not(.fresh)", () => all(".gauges").length && faults.push(...descentFaults()))
+  return [...new Set([...faults, ...reportFaults()])]
+}
