@@ -42,12 +42,12 @@ const isInside = (box, outer) => isAcross(box, outer) && box.top > outer.top - 0
 const overlap = (a, b) => a.left < b.right && b.left < a.right && a.top < b.bottom && b.top < a.bottom
 const nameOf = element => element.ariaLabel ?? (element.className || element.textContent.replace(/\d/g, ""))
 
-// These have to be on the screen and apart, with their words and icons inside them.
-function crowdingFaults(selector) {
+// These have to be apart, with their words and icons inside them.
+function crowdingFaults(selector, mustBeOnScreen = true) {
   const parts = all(selector), screen = new DOMRect(0, 0, innerWidth, innerHeight), faults = []
   for (const [place, part] of parts.entries()) {
     const box = boxOf(part), contents = [...wordsIn(part).map(word => word.box), ...all("svg", part).map(boxOf)]
-    if (!isInside(box, screen)) faults.push(`${nameOf(part)} runs off the screen`)
+    if (mustBeOnScreen && !isInside(box, screen)) faults.push(`${nameOf(part)} runs off the screen`)
     if (!contents.every(inner => isAcross(inner, box))) faults.push(`${nameOf(part)} is too narrow`)
     for (const other of parts.slice(0, place)) {
       if (overlap(box, boxOf(other))) faults.push(`${nameOf(part)} overlaps ${nameOf(other)}`)
@@ -96,3 +96,8 @@ async function playToReport() {
   await playUntil(".report:not(.fresh)", () => all(".gauges").length && faults.push(...descentFaults()))
   return [...new Set([...faults, ...reportFaults()])]
 }
+
+// The font size of each piece of text, including any that this screen hides.
+const wordSizes = selector => all(`${selector} *`)
+  .filter(part => part.matches("input") || [...part.childNodes].some(node => node.data?.trim()))
+  .map(part => parseFloat(getComputedStyle(part).fontSize))

@@ -1,0 +1,31 @@
+#!/usr/bin/env -S python3 -B
+"""At any font size up to 24 px, all of the waiting room and the help can be reached and read."""
+from chromium import expect, finish
+from layouts import RECORDS, devices, growth, layouts
+
+
+def check(device, tab, card, buttons):
+    tab.call("settle")
+    for layout, size in layouts(tab):
+        where = f"{device} of {layout}"
+        faults = tab.call("reachFaults", card) + tab.call("footFaults", card, buttons, [0, 0.5, 1])
+        expect(f"{card} on {where}", faults, [])
+        if card == ".menu":
+            expect(f"the toolbar on {where}", tab.call("crowdingFaults", ".menu, .toolbar button"), [])
+            expect(f"the patients on {where}", tab.call("crowdingFaults", ".patients button", False), [])
+
+        # A card that scrolls has room for its words to grow all the way. The title follows the screen.
+        sizes = tab.call("wordSizes", f"{card} > :not(h1)")
+        usual = sizes if size == 16 else usual
+        expect(f"how {card} has grown on {where}", growth(sizes, usual), {round(size / 16, 2)})
+
+
+for device, tab in devices():
+    for address in ["/?walkin=0", "/?walkin=9998"]:
+        tab.visit(address, RECORDS)
+        check(device, tab, ".menu", "footer button")
+    tab.click(".go")
+    tab.press("p")
+    check(device, tab, ".help", "button")
+
+finish()

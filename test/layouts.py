@@ -1,0 +1,26 @@
+"""The devices, screens and font sizes on which the game has to fit."""
+from chromium import open_tab, promised_screens
+
+RECORDS = {key: {"score": 4000, "stars": 3} for key in ["bramble", "frost", "walkin-9997", "walkin-9998"]}
+
+
+def devices():
+    """A tab with a mouse, and one with a touch screen, where Stet's look has larger words and buttons."""
+    for has_touch_screen in [False, True]:
+        with open_tab() as tab:
+            tab.send("Emulation.setTouchEmulationEnabled", enabled=has_touch_screen)
+            tab.add_script("layout.js")
+            yield "a touch screen" if has_touch_screen else "a window", tab
+
+
+def layouts(tab):
+    """Goes through every screen and size. On each screen, the usual size comes first."""
+    for screen in promised_screens():
+        tab.resize(*screen)
+        for size in [16, 17, 20, 24]:
+            tab.set_font_size(size)
+            yield f"{screen} at {size} px", size
+
+
+def growth(sizes, usual):
+    return {round(size / was, 2) for size, was in zip(sizes, usual, strict=True)}
