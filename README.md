@@ -13,6 +13,7 @@ A game on a 2D canvas. A tiny dentist hangs from a toothpick on top of a giant's
 - Only the main mouse button starts the rope, but it then runs until every mouse button is up.
 - R starts over, Q goes back to the patients, P pauses for help, and M mutes. The toolbar's buttons do the same. Every button takes a tap while another finger is holding. Apart from Haul, each acts as the finger lifts, unless it has slid off.
 - In a high-contrast theme, earned stars and spent flinches are solid, and the rest are hollow. The chosen patient and a pressed Mute have the theme's highlight, and a dimmed Haul has a dashed edge. The picture keeps its own colors.
+- The game fits screens down to 320 by 568, either way up, with the browser's font size at up to 24 px. The waiting room and the help follow that size, and scroll up and down if they must. A descent and its report stop growing where there's no room, which on a small phone is at or near the usual 16 px, and large text never makes them smaller than that.
 
 It's written in Stet, whose pages are experimental, and has only been tried in Chromium.
 
@@ -102,9 +103,10 @@ It's also proved that:
 - The dentist isn't stranded. From the middle of any edge of the five teeth, holding the button leads on down or ends the descent. A dentist who stopped dead on the very point of a bump, to a tenth of a millimeter, would stay there, but no play has been seen to do that.
 - Which cavities and tender spots are touched, the points and streaks, how long a slip lasts, that numbness wears off, and the other three endings. Descents on the five teeth are compared, tick by tick, with a plain model in rules/referee.tests.
 - The carving of the teeth, the physics and the dotted line.
-- The camera pans sideways to keep the dentist, and the groove nearby, on the screen and clear of the gauges.
-- The whole report is in view on sixteen sizes of screen, down to 320 by 568 either way up. So is the whole waiting room, with all five regulars and the walk-ins. So are the gauges and the Haul button, which covers none of them.
+- The camera pans sideways to keep the dentist, and the groove nearby, on the screen and clear of the gauges. It allows for gauges of the usual size, so with larger text, on a wide screen, their edge can hide some of the groove.
+- At the usual font size, the whole report is in view on sixteen sizes of screen, down to 320 by 568 either way up. So is the whole waiting room, with all five regulars and the walk-ins. So are the gauges and the Haul button, which covers none of them.
 - On those screens, the help's words scroll above "Got it", which stays in view.
+- On those screens, at 16, 17, 20 and 24 px, with a mouse or a touch screen, the gauges, the toolbar, the prompt and Haul are in view and apart, and a report doesn't scroll. All of the waiting room and the help can be reached without scrolling sideways. No word is smaller than at 16 px.
 - With forced colors, light and dark, the words on each screen have a contrast of at least 4.5 to 1, and the stars, the flinches and the rope's bar are painted as they should be. That's read from screenshots of Chromium's emulation, and hasn't been tried on Windows.
 - A second finger's tap on each button does what a click does. Touch was only simulated.
 - The controls, reading a number, the player's own date, links, the figures on the page, saving, and a few pixels of the picture. For each regular, the enamel that's painted near the top of the groove is compared with the tooth that the rope is checked against.

@@ -15,6 +15,21 @@
   --font-heading: var(--font-sans);
 }
 
+/* A descent and its report mustn't scroll, so they follow the browser's font size only up to --room,
+   which is the largest that fits the screen. That never takes them below the usual 16 px. */
+:root:has(.gauges, .report) { font-size: min(1rem, max(16px, var(--room))) }
+:root:has(.gauges) { --room: min(100vw / 35.5, 100vh / 20.5) }
+:root:has(.report) { --room: min(100vw / 35.5, (100vh - 128px) / 28) }
+
+@media (max-height: 460px) {
+  :root:has(.report) { --room: min(100vw / 35.5, 100vh / 20.5) }
+}
+
+@media (orientation: portrait) {
+  :root:has(.gauges) { --room: 100vw / 20.5 }
+  :root:has(.report) { --room: min(100vw / 20.5, 100vh / 41) }
+}
+
 main {
   position: fixed;
   inset: 0;
@@ -85,9 +100,12 @@ dl, dd { margin: 0 }
   font-weight: 800;
 }
 
-.clipboard footer .go { flex-basis: 100%; min-height: 3.2rem; background: var(--rope); font-size: 1.25rem }
+.clipboard footer .go { flex-basis: 100%; min-height: 3.2rem; padding-inline: 0; background: var(--rope); font-size: 1.25rem }
 .clipboard footer button:hover { filter: brightness(0.96) }
 .clipboard footer button:active { translate: 0 3px; box-shadow: none }
+
+/* When the waiting room scrolls, whatever has the focus stays clear of its footer. */
+.patients button, .walk-ins form > * { scroll-margin-bottom: 5.5rem }
 
 .patients { display: grid; gap: 0.15rem }
 .patients small { display: block; color: var(--faded-ink); font-size: 0.8rem }
@@ -95,6 +113,7 @@ dl, dd { margin: 0 }
 
 .patients button {
   display: flex;
+  flex-wrap: wrap;
   align-items: center;
   justify-content: space-between;
   gap: 0.5rem;
@@ -104,6 +123,7 @@ dl, dd { margin: 0 }
   text-align: start;
 }
 
+.patients button > :first-child { flex: 1 }
 .patients button:hover { background: #f4e8d4 }
 .patients [aria-pressed="true"], .patients [aria-pressed="true"]:hover { border-color: var(--ink); background: #c9f8ec }
 
@@ -112,13 +132,13 @@ dl, dd { margin: 0 }
 .walk-ins h2 { margin: 0; color: #0b7a70; font-size: 1rem; font-weight: 800; white-space: nowrap }
 .walk-ins small { color: var(--faded-ink); font-size: 0.8rem; line-height: 1.2 }
 .walk-ins [role="alert"] { color: #b3123a; font-weight: 700 }
-.walk-ins .patients { grid-template-columns: 1fr 1fr }
+.walk-ins .patients { grid-template-columns: repeat(auto-fill, minmax(max(8.25rem, 34%), 1fr)) }
 .walk-ins .patients button { flex-direction: column; align-items: start; gap: 0 }
 .walk-ins .best { display: flex; align-items: center; gap: 0.4rem }
-.walk-ins form { display: flex; flex-direction: row; gap: 0.4rem }
+.walk-ins form { display: flex; flex-flow: row wrap; gap: 0.4rem }
 .walk-ins form > * { margin: 0; border: 2px solid var(--ink); background: white; color: var(--ink) }
-.walk-ins form button { padding-inline: 0.6rem; font-weight: 800 }
-.walk-ins input { flex: 1; width: 0; font-size: 1rem; user-select: text; -webkit-user-select: text }
+.walk-ins form button { flex-grow: 1; padding-inline: 0.6rem; font-weight: 800 }
+.walk-ins input { flex: 999 5.75rem; width: 0; font-size: 1rem; user-select: text; -webkit-user-select: text }
 
 .stars, .flinches { display: flex; color: var(--shade) }
 .stars span, .flinches span { display: flex }
@@ -225,21 +245,33 @@ dl, dd { margin: 0 }
 .toolbar svg { width: 1.25rem; height: 1.25rem }
 .toolbar button:hover { background: #5d4566 }
 
+/* The help scrolls, so its words follow the browser's font size all the way, even over a descent. */
 .help {
   flex-direction: column;
+  width: 27em;
+  max-width: calc(100% - 34px);
+  max-height: calc(100% - 34px);
   padding: 0;
   border: 3px solid var(--ink);
   border-radius: 22px;
   background: var(--paper);
   color: var(--ink);
+  font-size: medium;
 }
 
 .help[open] { display: flex }
-.help .words { margin: 1.5rem 0 0; padding-inline: 1.5rem; overflow-y: auto; overscroll-behavior: contain }
-.help h2 { margin: 0 0 1rem; font-size: 1.5rem; font-weight: 900; outline: none }
+.help .words { margin: 24px 0 0; padding-inline: 24px; overflow-y: auto; overscroll-behavior: contain }
+.help h2 { margin: 0 0 16px; font-size: 1.5em; font-weight: 900; outline: none }
 .help ul { display: grid; gap: 0.6rem; padding: 0; list-style: none }
-.help dl { margin-top: 1rem }
-.help button { flex: none; margin: 1rem 1.5rem 1.5rem }
+.help dl { margin-top: 16px }
+.help button { flex: none; margin: 16px 24px 24px; padding-block: 0.3em }
+
+/* Stet's look has smaller words where there's a mouse, but sizes them by rem. */
+.help :is(ul, dl, button) { font-size: 0.875em }
+
+@media (pointer: coarse) {
+  .help :is(ul, dl, button) { font-size: 1em }
+}
 
 @media (orientation: portrait), (max-height: 560px) {
   .clipboard { gap: 0.5rem; padding: 1rem 1rem 0 }
@@ -252,7 +284,8 @@ dl, dd { margin: 0 }
 }
 
 @media (orientation: portrait) {
-  .clipboard { inset: auto 50% 1rem auto; translate: 50%; width: min(30rem, 100% - 1.5rem); max-height: 58% }
+  .clipboard { inset: auto 50% 1rem auto; translate: 50%; width: min(30rem, 100% - 1.5rem) }
+  .report { max-height: max(58%, 100% - 14rem) }
 
   .gauges {
     inset: 0.5rem 0.5rem auto;
@@ -263,7 +296,7 @@ dl, dd { margin: 0 }
 
   .toolbar { top: 0.5rem; right: 0.5rem; flex-direction: column }
   .gauges ~ .toolbar { top: 5.4rem; flex-direction: row }
-  .prompt { width: max-content; max-width: 50%; padding-inline: 0.9rem; text-align: center; white-space: normal }
+  .prompt { width: max-content; max-width: 50%; padding-inline: 0.9rem; line-height: 1.2; text-align: center; white-space: normal }
 }
 
 /* The report's row of figures needs this width, even if it then covers some of the giant. */
@@ -275,10 +308,11 @@ dl, dd { margin: 0 }
   }
 }
 
-/* The waiting room shows every patient and the walk-ins at once, even if it covers some of the giant. */
+/* The waiting room shows every patient and the walk-ins at once, even if it covers some of the giant.
+   It stops short of the toolbar. */
 @media (orientation: landscape) {
   .menu {
-    --width: min(clamp(20.5rem, 42%, 28rem), 100% - 1.5rem);
+    --width: min(clamp(20.5rem, 42%, 28rem), 100% - 7.75rem);
     right: min(56%, 100% - var(--width) - 0.75rem);
     width: var(--width);
   }
@@ -301,7 +335,9 @@ dl, dd { margin: 0 }
   .menu h1 { font-size: 1.25rem }
   .menu h1 small { display: inline; font-size: 0.75em }
   .menu footer .go { min-height: 2.6rem }
-  .menu .patients { grid-template-columns: 1fr 1fr; gap: 0 }
+
+  /* There are two columns, or one if large text needs the width. */
+  .menu .patients { grid-template-columns: repeat(auto-fill, minmax(max(7rem, 34%), 1fr)); gap: 0 }
   .menu .patients button { flex-direction: column; align-items: start; gap: 0; padding-inline: 0.3rem; font-size: 0.8rem; line-height: 1.2 }
   .menu .patients b + small { display: none }
   .menu .best { display: flex; align-items: center; gap: 0.3rem; font-size: 1rem }
@@ -318,8 +354,8 @@ dl, dd { margin: 0 }
 }
 
 @media (orientation: landscape) and (max-height: 460px) {
-  .menu { --width: min(23rem, 100% - 1.5rem); gap: 0.25rem; max-height: calc(100% - 0.75rem); padding-top: 0.5rem }
-  .menu > .patients { grid-template-columns: repeat(3, 1fr) }
+  .menu { --width: min(23rem, 100% - 7.75rem); gap: 0.25rem; max-height: calc(100% - 0.75rem); padding-top: 0.5rem }
+  .menu > .patients { grid-template-columns: repeat(auto-fill, minmax(max(6.75rem, 26%), 1fr)) }
   .menu > .patients button { font-size: 0.72rem }
   .menu footer { padding-bottom: 0.7rem }
 }

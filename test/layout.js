@@ -8,7 +8,8 @@ function pointsOf({ left, right, top, bottom, width, height }) {
     [top + down, (top + bottom) / 2, bottom - down].map(y => ({ x, y })))
 }
 
-const showsAt = (element, { x, y }) => element.contains(document.elementFromPoint(x, y))
+// A title's two lines are so close that their boxes overlap, so it counts as one thing.
+const showsAt = (element, { x, y }) => (element.closest("h1") ?? element).contains(document.elementFromPoint(x, y))
 const whollyShows = (element, box = boxOf(element)) => pointsOf(box).every(point => showsAt(element, point))
 
 // Scrolls whatever can scroll in a card, from 0 for the top to 1 for the end.

@@ -3,6 +3,9 @@ from chromium import open_tab, promised_screens
 
 RECORDS = {key: {"score": 4000, "stars": 3} for key in ["bramble", "frost", "walkin-9997", "walkin-9998"]}
 
+# Tall phones have a waiting room of their own, and the two windows are tight for a large report.
+MORE_SCREENS = [(360, 800), (390, 844), (1000, 640), (1024, 768)]
+
 
 def devices():
     """A tab with a mouse, and one with a touch screen, where Stet's look has larger words and buttons."""
@@ -15,7 +18,7 @@ def devices():
 
 def layouts(tab):
     """Goes through every screen and size. On each screen, the usual size comes first."""
-    for screen in promised_screens():
+    for screen in promised_screens() + MORE_SCREENS:
         tab.resize(*screen)
         for size in [16, 17, 20, 24]:
             tab.set_font_size(size)
