@@ -230,6 +230,20 @@ test "two hauls in a row keep those rules, from anywhere on a perfect or a clums
   expect_fair_play(patient.plan(), presses, [first, first + 60, first + 120, first + 400])
 }
 
+test "the giant stays numb for two seconds after a flinch, though a haul starts meanwhile" {
+  var descent = Descent(Regular.brine.plan()), flinch_ticks = List<Int>()
+  for tick in 0..30 * ticks_per_second {
+    if tick == 680 { descent.start_haul() }
+    if descent.tick(tick >= 60).any(event => event is :flinched(_)) {
+      flinch_ticks.push(descent.ticks)
+    }
+  }
+
+  expect flinch_ticks == [536, 776] and descent.hauls_left == 1
+  card = descent.scorecard
+  expect descent.ending == :landed and (card.cleanings.size, card.score) == (1, 100)
+}
+
 // Where the dentist is and how much rope is out, after each tick.
 fn trace_of(plan: Plan, presses: [Press]) -> Text {
   var descent = Descent(plan), steps = ""
