@@ -83,6 +83,10 @@ pub fn demonstrate() {
 pub fn is_button_down() -> Bool { @hand.is_holding(@descent.ticks, button.is_held) }
 
 pub fn haul() {
+  // Asking for a haul plays no tick, and it's still the same descent afterward.
+  claim never uses Descent.tick
+  claim never uses Descent.new except [first_descent]
+
   if @can_haul { @descent.start_haul() }
 }
 

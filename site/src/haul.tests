@@ -147,6 +147,30 @@ test "there's no haul in a slip, with the rope run out, or in a demonstration" {
   expect tab.texts(css(".report dd"))[2] == "3,600" and tab.count(css(".verdict .earned")) == 3
 }
 
+test "a haul doesn't move the clock or end the giant's numbness" {
+  set_time_limit(120s)
+  tab = open_game()
+  tab.click(css(".patients b", text: "Captain Brine"))
+  descend(tab)
+  wait(500ms)
+  tab.key_down("space")
+  wait(5100ms)
+
+  // That's tick 672. A frame is now just under a tick, and these waits end on 680, 775 and 776.
+  tab.set_frame_rate(125)
+  wait(72ms)
+  tab.press("up")
+  wait(792ms)
+  expect hauls(tab) == "1 left" and tab.count(css(".flinches .spent")) == 1
+  wait(8ms)
+  expect tab.count(css(".flinches .spent")) == 2
+
+  tab.set_frame_rate(10)
+  wait_for_report(tab)
+  expect tab.has_text(css("h1"), "Down to the gum")
+  expect tab.texts(css(".report dd"))[..3] == ["1 of 8", "2", "100"]
+}
+
 test "on a phone, one finger can haul while another holds" {
   set_time_limit(120s)
   (width, height) = each((320, 568), (568, 320))

@@ -69,6 +69,15 @@ pub type Descent {
     old @dentist.rope.paid_out - @dentist.rope.paid_out <= old @haulable() - @haulable()
   }
   claim if @is_hauling() { @dentist.rope.paid_out > shortest_rope }
+  // Only a tick moves the clock, ends the descent, or counts or times a flinch. So what's proved of
+  // those across ticks, such as the two seconds between flinches, holds whatever comes in between.
+  claim every pub method except [tick] {
+    @ticks == old @ticks
+      and @ticks_without_rope == old @ticks_without_rope
+      and @ending == old @ending
+      and @scorecard.flinches == old @scorecard.flinches
+      and @flinched_at == old @flinched_at
+  }
 
 pub fn Descent.new(plan: Plan) -> Descent {
   claim result.hauls_left == 2 and not result.is_hauling()
@@ -157,7 +166,11 @@ pub fn Descent.start_haul(edit self) {
     @hauls_left == old @hauls_left - 1 and @haul_ticks_left == ticks_per_second
   }
 
-  claim identical(@scorecard, old @scorecard) and identical(@dentist, old @dentist)
+  claim identical(self, Descent {
+    ..old self,
+    hauls_left: @hauls_left,
+    haul_ticks_left: @haul_ticks_left,
+  })
 
   if not @can_haul() { return }
   @hauls_left -= 1
