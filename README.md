@@ -69,9 +69,9 @@ A descent moves in ticks, 120 to a second. These rules are proved of every tick,
 
 It's also proved that:
 
-- Asking for a haul changes nothing if none is left, a haul or a slip is under way, only a meter is out, the rope has run out or the descent has ended. Otherwise it starts one, which leaves the scorecard as it was.
+- Asking for a haul changes nothing if none is left, a haul or a slip is under way, only a meter is out, the rope has run out or the descent has ended. Otherwise it starts one and changes nothing else, so it doesn't move the clock, end the giant's numbness or end the descent.
 - A flinch ends a haul.
-- Flinches are at least two seconds apart, and none is ever taken off the count.
+- Flinches are at least two seconds apart, whenever a haul is asked for, and none is ever taken off the count.
 - A descent ends as spotless just when every cavity is clean, and otherwise as spat out just when the third flinch comes. Nothing changes once it has ended.
 - Each star is given just when it's earned.
 - Recording a result never lowers a best score or its stars, and counts as a new best just when it raises the score. It changes no other patient's best.
@@ -83,8 +83,8 @@ It's also proved that:
 
 - Staying out of the tooth, hopping nothing and staying within the length paid out are checked on every move, and a move that would break one is refused. A droop is checked too, and drawn straight if it fails. The proof is that nothing gets around those checks, so a rope that never moved would pass.
 - A hop is found by counting how often the rope goes around one corner of each solid part. That this count is right is only tested. That one corner can stand for a whole part is argued in rope.stet, and isn't proved.
-- Some rules are proved of ticks alone: when the rope runs, a haul's countdown and its last meter, what the page is told, the time between flinches, and the endings. That starting a haul doesn't move the clock, end the giant's numbness or end the descent is only tested.
-- The table's other rules bind every method of `Descent`, including any that's added later. No rule stops code from replacing the whole descent, or a plain function in descent.stet from changing one. The compiler does check that playing a frame never makes a new descent, apart from the page's first.
+- Some rules are proved of ticks alone: when the rope runs, a haul's countdown and its last meter, and what the page is told. So are the time between flinches and the endings, but it's also proved that no other public method of `Descent` moves its clock, ends it, or counts or times a flinch.
+- The table's other rules bind every method of `Descent`, including any that's added later. No rule stops code from replacing the whole descent, or a plain function in descent.stet from changing one. The compiler does check that playing a frame never makes a new descent, apart from the page's first, and that asking for a haul neither makes one nor plays a tick. That the page's own timing runs on unchanged through a haul is only tested.
 - A haul that took in nothing, or its whole two meters at once, would pass the proofs. That it takes in its full length at a steady speed is only tested. So is the page's refusal of a haul before the descent begins, while paused and in a demonstration.
 - Each walk-in is checked as it's made: its demonstration earns three stars within 55 seconds, holding from the very start earns none, and it has the right number of each part, with its spots in their places. The proof is that no walk-in gets around that check. One that failed would be a panic, and that none does is only tested.
 - The compiler checks that only one function records results. That the page gives it the right patient and descent, and knows a demonstration from the player's own, is only tested.
