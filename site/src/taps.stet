@@ -21,13 +21,13 @@ fn is_finger(event: browser.PointerEvent) -> Bool { event.pointer_type == "touch
 action lift(finger: browser.PointerEvent) {
   overlap if running
 
-  // A finger is captured by what it first touched. If that's gone, this is what appeared beneath
-  // it.
+  // A finger is captured by what it first touched, and not by anything that appears beneath it.
   touched = finger.target?.as<Element>() else return
   if not touched.has_pointer_capture(finger.pointer_id) { return }
   button = touched.closest("button") else return
   if not button.contains(document.element_from_point(finger.client_x, finger.client_y)) { return }
 
-  // `detail` counts the presses, and is how Haul tells a tap's click from a key's.
+  // Stet counts making a click as navigation, but this one is only ever on a button. `detail`
+  // counts the presses, and is how Haul tells a tap's click from a key's.
   _ = await button.dispatch_event(MouseEvent("click", bubbles: true, cancelable: true, detail: 1))
 }
