@@ -103,7 +103,7 @@ It's also proved that:
 - The dentist isn't stranded. From the middle of any edge of the five teeth, holding the button leads on down or ends the descent. A dentist who stopped dead on the very point of a bump, to a tenth of a millimeter, would stay there, but no play has been seen to do that.
 - Which cavities and tender spots are touched, the points and streaks, how long a slip lasts, that numbness wears off, and the other three endings. Descents on the five teeth are compared, tick by tick, with a plain model in rules/referee.tests.
 - The carving of the teeth, the physics and the dotted line.
-- The camera pans sideways to keep the dentist, and the groove nearby, on the screen and clear of the gauges. It allows for gauges of the usual size, so with larger text, on a wide screen, their edge can hide some of the groove.
+- The camera pans sideways to keep the dentist, and the groove nearby, on the screen and clear of the gauges.
 - At the usual font size, the whole report is in view on sixteen sizes of screen, down to 320 by 568 either way up. So is the whole waiting room, with all five regulars and the walk-ins. So are the gauges and the Haul button, which covers none of them.
 - On those screens, the help's words scroll above "Got it", which stays in view.
 - On those screens, at 16, 17, 20 and 24 px, with a mouse or a touch screen, the gauges, the toolbar, the prompt and Haul are in view and apart, and a report doesn't scroll. All of the waiting room and the help can be reached without scrolling sideways. No word is smaller than at 16 px.
@@ -112,6 +112,13 @@ It's also proved that:
 - The controls, reading a number, the player's own date, links, the figures on the page, saving, and a few pixels of the picture. For each regular, the enamel that's painted near the top of the groove is compared with the tooth that the rope is checked against.
 
 The tests run the sounds, but nothing checks what they sound like. How long a walk-in takes to make was only measured by hand: typically 0.16 s, and at most 0.7 s of all 9,999, as JavaScript on a busy server. It hasn't been timed on a phone.
+
+## Known limits
+
+- With large text on a wide screen, the gauges can hide some of the groove, since the camera allows for gauges of the usual size.
+- A report can scroll on a very wide and low screen, such as 1397 by 324.
+- Chromium can drop a tap that comes just after a fast flick on the picture.
+- A haul around a ledge's tip can briefly put the dentist's body, but not the rope, into the enamel.
 
 ## Choices
 
