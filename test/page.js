@@ -9,6 +9,7 @@ Date.now = () => Date.UTC(2054, 4, 15, 12) // Today is about No. 9,997, which is
 
 const all = (selector, within = document) => [...within.querySelectorAll(selector)]
 const texts = selector => all(selector).map(element => element.textContent.trim())
+const colorOf = selector => getComputedStyle(all(selector)[0]).color
 
 function loaded() {
   if (document.readyState != "complete") return new Promise(done => addEventListener("load", () => done()))
@@ -24,10 +25,10 @@ async function settle() {
   for (const animation of document.getAnimations()) animation.finish()
 }
 
-async function play(tenths) {
-  for (let tenth = 0; tenth < tenths; tenth++) {
+async function play(frames, millisecondsEach = 100) {
+  for (let frame = 0; frame < frames; frame++) {
     await settle()
-    now += 100
+    now += millisecondsEach
     const due = [...waiting.values()]
     waiting.clear()
     for (const callback of due) callback(now)

@@ -1,5 +1,8 @@
 import test_tabs { TestColor, becomes_true, css, wait }
-import ./player { canvas, descend, is_rope_running, open_game, perfect_presses, play, readings }
+import ./player {
+  canvas, descend, hold_to_the_end, is_rope_running, open_game, perfect_presses, play, readings,
+  wait_for_report,
+}
 
 with test_tabs
 
@@ -209,4 +212,55 @@ test "with reduced motion, each ending still lingers and a stray tap leaves the 
     expect tab.has_text(css("h1"), "Spotless!")
     wait(1s)
   }
+}
+
+test "a spotless descent with a flinch earns two stars, and says how to earn the third" {
+  set_time_limit(120s)
+  tab = open_game()
+  descend(tab)
+  play(tab, [(24, 20), (13, 7), (4, 16), (11, 13), (8, 7), (7, 18), (18, 9)])
+  wait_for_report(tab)
+  expect tab.has_text(css("h1"), "Spotless!")
+  expect tab.texts(css(".report dd")) == ["5 of 5", "1", "900", "900"]
+  expect tab.is_visible("New best!") and tab.count(css(".report .earned")) == 2
+  expect tab.is_visible("Do that without a flinch to earn the third star.")
+  expect tab.stored(:local, "molar.records") == `{"by_patient":{"bramble":{"score":900,"stars":2}}}`
+}
+
+test "a climb to the top of a cusp is reported, and its score of nothing isn't a new best" {
+  set_time_limit(120s)
+  tab = open_game()
+  tab.set_frame_rate(20)
+  tab.click("Open wide!")
+  while tab.count(css(".prompt")) == 0 { wait(50ms) }
+  for (grip, run) in [
+    (1, 4), (1, 1), (1, 2), (5, 3), (4, 1), (4, 4), (3, 3), (2, 4), (2, 3), (1, 3), (24, 3), (3, 8),
+    (1, 4), (1, 4), (3, 36),
+  ] {
+    wait(50ms * grip)
+    tab.key_down("space")
+    wait(50ms * run)
+    tab.key_up("space")
+  }
+
+  wait(100ms)
+  hold_to_the_end(tab)
+  expect tab.has_text(css("h1"), "Over the top!")
+  expect tab.texts(css(".report dd")) == ["0 of 5", "0", "0", "0"]
+  expect tab.texts(css(".report dt"))[3] == "Best" and tab.count(css(".report .earned")) == 0
+  expect tab.is_visible("Clean at least half of the cavities to earn a star.")
+}
+
+test "one unreadable record starts every best again, and the old text is kept" {
+  set_time_limit(120s)
+  damaged = `{"by_patient":{"brine":{"score":3000,"stars":3},"frost":{"score":100,"stars":4}}}`
+  tab = open_game()
+  tab.store(:local, "molar.records", damaged)
+  tab.reload()
+  expect tab.count(css(".stars")) == 6 and tab.count(css(".earned")) == 0
+  descend(tab)
+  play(tab, perfect_presses)
+  expect tab.stored(:local, "molar.records")
+    == `{"by_patient":{"bramble":{"score":1500,"stars":3}}}`
+  expect tab.stored(:local, "molar.records.unread") == damaged
 }

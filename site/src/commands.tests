@@ -1,5 +1,7 @@
-import test_tabs { css, wait }
-import ./player { descend, is_rope_running, open_game, perfect_presses, play, readings }
+import test_tabs { BrowserTab, css, wait }
+import ./player {
+  chosen, descend, hold_to_the_end, is_rope_running, open_game, perfect_presses, play, readings,
+}
 
 with test_tabs
 
@@ -35,6 +37,60 @@ test "the help pauses a fall, and a key that's let go meanwhile doesn't stick" {
   expect not tab.is_visible("Got it") and not is_rope_running(tab)
   tab.key_down("down")
   expect is_rope_running(tab)
+}
+
+test "a pause doesn't use up a streak's four seconds" {
+  set_time_limit(120s)
+  tab = open_game()
+  descend(tab)
+  play(tab, perfect_presses[..1])
+  expect readings(tab)[3] == "100" and tab.texts(css(".streak")) == ["×2"]
+  tab.press("p")
+  wait(10s)
+  tab.click("Got it")
+  wait(2800ms)
+  expect tab.texts(css(".streak")) == ["×2"]
+  wait(100ms)
+  expect tab.count(css(".streak")) == 0 and readings(tab)[3] == "100"
+}
+
+// The toolbar has these buttons, and no others.
+fn expect_tools(tab: BrowserTab, labels: [Str]) {
+  expect tab.count(css(".toolbar button")) == labels.size
+  for place, label in labels {
+    expect tab.name_of(css(".toolbar button:nth-child({place + 1})")) == label
+  }
+}
+
+test "the waiting room's toolbar only helps and mutes, and R, Q and ↑ start nothing there" {
+  set_time_limit(120s)
+  tab = open_game()
+  expect_tools(tab, ["Pause for help", "Mute"])
+  for key in ["r", "q", "up"] {
+    tab.press(key)
+    wait(2s)
+    expect chosen(tab) == ["Old Bramble"] and readings(tab) == []
+  }
+}
+
+test "R and Q do nothing behind the help, which Escape closes, and R starts over from a report" {
+  set_time_limit(120s)
+  tab = open_game()
+  descend(tab)
+  play(tab, [(5, 9)])
+  expect readings(tab)[0] == "18.3 m"
+  for key in ["p", "r", "q"] {
+    tab.press(key)
+    expect tab.is_visible("Got it")
+  }
+
+  tab.press("escape")
+  expect not tab.is_visible("Got it") and readings(tab)[0] == "18.3 m"
+
+  hold_to_the_end(tab)
+  expect_tools(tab, ["Start over", "Choose a patient", "Pause for help", "Mute"])
+  tab.press("r")
+  expect readings(tab)[0] == "20.5 m" and tab.is_visible("2 left")
 }
 
 test "Space works the rope and not the button that was last clicked, and muting is remembered" {

@@ -126,3 +126,21 @@ test "R starts the player's own descent, in which the same presses earn the same
     expect tab.is_visible("1 walk-in has three stars")
   }
 }
+
+test "Go again on a demonstration's report starts the player's own descent" {
+  set_time_limit(300s)
+  tab = open_game(address: "/?walkin=9,999")
+  expect chosen(tab) == ["No. 9,999"]
+  descend(tab)
+  hold_to_the_end(tab)
+  expect figures(tab)[3] == "100"
+  tab.click("Show me")
+  wait_for_report(tab)
+
+  descend(tab, label: "Go again")
+  expect not tab.is_visible("Demonstration")
+  wait(3s)
+  expect readings(tab)[..2] == ["20.5 m", "0 of 10"]
+  expect tab.stored(:local, "molar.records")
+    == `{"by_patient":{"walkin-9999":{"score":100,"stars":0}}}`
+}
