@@ -38,7 +38,11 @@ pub view Report() {
     @sharing = if await Copier.put(link) == :copied { :copied } else { :refused(link) }
   }
 
-  <section class="clipboard report" class.walk-in={@is_walk_in} class.fresh={game.is_report_fresh}>
+  <section
+    class="clipboard report"
+    class.walk-in-report={@is_walk_in}
+    class.fresh={game.is_report_fresh}
+  >
     if game.descent.ending is some(ending) {
       <h1>
         <small>
