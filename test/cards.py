@@ -1,9 +1,12 @@
 #!/usr/bin/env -S python3 -B
 """A card's words scroll above its buttons, and never show beside or beneath them."""
-from chromium import expect, finish, open_tab, promised_screens
+from helpers.chromium import open_tab
+from helpers.faults import expect, finish
+from helpers.player import hold_to_the_end, open_game
+from helpers.screens import PROMISED_SCREENS
 
 # The last two are small enough that the waiting room and a report have to scroll too.
-SCREENS = promised_screens() + [(1280, 720), (1280, 1000), (568, 240), (320, 400)]
+SCREENS = PROMISED_SCREENS + [(1280, 720), (1280, 1000), (568, 240), (320, 400)]
 
 
 def check(tab, card, buttons):
@@ -14,15 +17,14 @@ def check(tab, card, buttons):
 
 
 with open_tab() as tab:
-    tab.add_script("layout.js")
-    tab.visit("/?walkin=9998")
+    tab.add_script("fit.js")
+    open_game(tab, "/?walkin=9998")
     check(tab, ".menu", "footer button")
     tab.press("p")
     check(tab, ".help", "button")
     tab.click(".help button")
     tab.click(".go")
-    tab.key_down(" ")
-    tab.call("playUntil", ".report:not(.fresh)")
+    hold_to_the_end(tab)
     check(tab, ".report", "footer button")
 
 finish()

@@ -1,6 +1,8 @@
 #!/usr/bin/env -S python3 -B
 """With forced colors, light and dark, what's painted has to be readable and true."""
-from chromium import expect, finish, open_tab
+from helpers.chromium import open_tab
+from helpers.faults import expect, finish
+from helpers.player import hold_to_the_end, open_game
 
 
 def look(tab):
@@ -8,7 +10,7 @@ def look(tab):
 
 
 def waiting_room(tab, theme):
-    tab.visit()
+    open_game(tab)
     for place, name in [(0, "Old Bramble"), (1, "Captain Brine"), (5, "Today")]:
         if place > 0:
             tab.click(".patients button", name)
@@ -18,7 +20,7 @@ def waiting_room(tab, theme):
         expect(f"{where}, who stands out", tab.call("standingOut", ".patients button"), [place])
         expect(f"{where}, the stars", tab.call("marks", ".stars"), ["○○○"] * 6)
 
-    tab.visit(records={"frost": {"score": 400, "stars": 1}})
+    open_game(tab, records={"frost": {"score": 400, "stars": 1}})
     for name in ["Old Bramble", "Jarl Frostbeard"]:
         tab.click(".patients button", name)
         look(tab)
@@ -26,7 +28,7 @@ def waiting_room(tab, theme):
 
 
 def descent_and_demonstration(tab, theme):
-    tab.visit("/?walkin=9999")
+    open_game(tab, "/?walkin=9999")
     tab.click(".go")
     tab.key_down(" ")
     tab.call("playUntil", ".prompt")
@@ -37,8 +39,7 @@ def descent_and_demonstration(tab, theme):
     look(tab)
     expect(f"{theme}, the flinches after 1.5 s", tab.call("marks", ".flinches"), ["●○○"])
 
-    tab.call("playUntil", ".report:not(.fresh)")
-    tab.key_up(" ")
+    hold_to_the_end(tab)
     look(tab)
     expect(f"{theme}, the report", tab.call("texts", ".report dd")[:3], ["1 of 10", "2", "100"])
     expect(f"{theme}, the report's stars", tab.call("marks", ".stars"), ["○○○", "○○○"])

@@ -1,7 +1,9 @@
 #!/usr/bin/env -S python3 -B
 """With forced colors, on every screen of the game, each word can be read, each row of stars or
 flinches is painted as its label says, and a button that's pressed or dimmed looks it."""
-from chromium import expect, finish, open_tab
+from helpers.chromium import open_tab
+from helpers.faults import expect, finish
+from helpers.player import hold_to_the_end, open_game
 
 RECORDS = {
     "brine": {"score": 400, "stars": 1},
@@ -26,7 +28,7 @@ def check(tab, where):
 
 
 def waiting_room(tab, theme):
-    tab.visit("/?walkin=0", RECORDS)
+    open_game(tab, "/?walkin=0", RECORDS)
     check(tab, f"{theme}, with a bad number")
     for name in ["Brine", "Granite", "Frostbeard", "Today"]:
         tab.click(".patients button", name)
@@ -40,7 +42,7 @@ def waiting_room(tab, theme):
 
 
 def three_flinches(tab, theme):
-    tab.visit()
+    open_game(tab)
     tab.click(".patients button", "Granite")
     tab.click(".go")
     check(tab, f"{theme}, as the camera goes in")
@@ -66,11 +68,9 @@ def three_flinches(tab, theme):
 
 
 def demonstration(tab, theme):
-    tab.visit("/?walkin=9999", RECORDS)
+    open_game(tab, "/?walkin=9999", RECORDS)
     tab.click(".go")
-    tab.key_down(" ")
-    tab.call("playUntil", ".report:not(.fresh)")
-    tab.key_up(" ")
+    hold_to_the_end(tab)
     check(tab, f"{theme}, on a walk-in's report")
     tab.click("button", "Show me")
     tab.call("playUntil", ".streak")

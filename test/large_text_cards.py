@@ -1,7 +1,8 @@
 #!/usr/bin/env -S python3 -B
 """At any font size up to 24 px, all of the waiting room and the help can be reached and read."""
-from chromium import expect, finish
-from layouts import RECORDS, devices, growth, layouts
+from helpers.faults import expect, finish
+from helpers.player import open_game
+from helpers.screens import RECORDS, devices, growth, layouts
 
 
 def check(device, tab, card, buttons):
@@ -22,7 +23,7 @@ def check(device, tab, card, buttons):
 
 for device, tab in devices():
     for address in ["/?walkin=0", "/?walkin=9998"]:
-        tab.visit(address, RECORDS)
+        open_game(tab, address, RECORDS)
         check(device, tab, ".menu", "footer button")
     tab.click(".go")
     tab.press("p")

@@ -1,19 +1,20 @@
 #!/usr/bin/env -S python3 -B
 """The Rope gauge's figure is pink just while less than a sixth of the rope is left."""
-from chromium import expect, finish, open_tab
+from helpers.chromium import open_tab
+from helpers.faults import expect, finish
+from helpers.player import descend, open_game, rope
 
 PLAIN, PINK = "rgb(255, 250, 240)", "rgb(255, 143, 165)"
 
 
 def gauge(tab):
-    return tab.call("texts", ".rope dd")[0], tab.call("colorOf", ".rope dd")
+    return rope(tab), tab.call("colorOf", ".rope dd")
 
 
 with open_tab() as tab:
     tab.resize(800, 410)
-    tab.visit()
-    tab.click(".go")
-    tab.call("playUntil", ".prompt")
+    open_game(tab)
+    descend(tab)
     tab.key_down(" ")
 
     # At ten frames a second, the gauge would skip 3.6 m.

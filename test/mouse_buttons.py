@@ -1,16 +1,8 @@
 #!/usr/bin/env -S python3 -B
 """Only the main mouse button starts the rope or a haul, but the rope runs until every one is up."""
-from chromium import expect, finish, open_tab
-
-LEFT, RIGHT = 1, 2
-
-
-def mouse(tab, point, kind, button, still_down):
-    tab.send("Input.dispatchMouseEvent", type=kind, button=button, buttons=still_down, clickCount=1, **point)
-
-
-def rope(tab):
-    return tab.call("texts", ".gauges dd")[0]
+from helpers.chromium import open_tab
+from helpers.faults import expect, finish
+from helpers.player import descend, open_game, rope
 
 
 def is_rope_running(tab):
@@ -21,27 +13,24 @@ def is_rope_running(tab):
 
 with open_tab() as tab:
     tab.resize(800, 410)
-    tab.visit()
-    tab.click(".go")
-    tab.call("playUntil", ".prompt")
-    picture = tab.point_at(".stage")
-    mouse(tab, picture, "mousePressed", "right", RIGHT)
+    open_game(tab)
+    descend(tab)
+    tab.point_at(".stage")
+    tab.mouse_down("right")
     tab.call("play", 9)
     expect("the rope, with the right button held", rope(tab), "20.5 m")
-    mouse(tab, picture, "mouseReleased", "right", 0)
+    tab.mouse_up("right")
 
-    haul = tab.point_at(".haul")
-    mouse(tab, haul, "mousePressed", "right", RIGHT)
-    mouse(tab, haul, "mouseReleased", "right", 0)
+    tab.click(".haul", button="right")
     tab.call("settle")
     expect("the hauls, after a right click", tab.call("texts", "#hauls-left"), ["2 left"])
 
     tab.point_at(".stage")
-    mouse(tab, picture, "mousePressed", "left", LEFT)
-    mouse(tab, picture, "mousePressed", "right", LEFT + RIGHT)
-    mouse(tab, picture, "mouseReleased", "left", RIGHT)
+    tab.mouse_down("left")
+    tab.mouse_down("right")
+    tab.mouse_up("left")
     expect("the rope runs with the right button still down", is_rope_running(tab), True)
-    mouse(tab, picture, "mouseReleased", "right", 0)
+    tab.mouse_up("right")
     expect("the rope runs with both buttons up", is_rope_running(tab), False)
 
 finish()

@@ -1,15 +1,18 @@
 // The steps that the page's tests share.
+import json
 import test_tabs { BrowserTab, becomes_true, css, open_tab, wait }
 import ./rules/numbers { Number }
 import ./rules/walk_in { WalkIn }
 
 pub const canvas = css(".stage")
 
-// Phones with and without the browser's bars, both ways up, and then some windows.
-pub const screens: List<(Int, Int)> = [
-  (320, 568), (360, 640), (375, 553), (390, 664), (568, 320), (640, 360), (667, 331), (667, 375),
-  (844, 340), (844, 390), (915, 360), (600, 600), (640, 600), (700, 470), (800, 570), (1280, 800),
-]
+const screens_file: Str = embed "promised_screens.json"
+
+// Phones with and without the browser's bars, both ways up, and then some windows. The scripts in
+// test/ read the same file.
+pub const screens = json.decode<List<(Int, Int)>>(screens_file) catch _ {
+  panic("promised_screens.json is damaged")
+}
 
 // A small window and ten frames a second keep these tests quick. A frame is then twelve ticks.
 pub fn open_game(address: Str = "/", browser: Str = "tab") -> BrowserTab {

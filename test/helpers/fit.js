@@ -91,10 +91,10 @@ function reachFaults(selector) {
   return [...faults, ...[...unseen].map(thing => `${wordsIn(card)[thing]?.text ?? nameOf(thing)} can't be reached`)]
 }
 
-// Plays on to the report, and returns each fault that any frame had.
-async function playToReport() {
+// Plays until a report shows, and returns each fault that any frame had.
+async function faultsUntil(report) {
   const faults = []
-  await playUntil(".report:not(.fresh)", () => all(".gauges").length && faults.push(...descentFaults()))
+  await playUntil(report, () => all(".gauges").length && faults.push(...descentFaults()))
   return [...new Set([...faults, ...reportFaults()])]
 }
 

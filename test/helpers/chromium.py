@@ -1,24 +1,18 @@
-"""Opens the built site in Chromium, for the two settings that a Stet page test can't change:
-forced colors and the browser's font size. `stet test --scripts` names that site in SITE."""
+"""Opens the built site in Chromium, for what a Stet page test can't do: force colors, set the
+browser's font size, hold the right mouse button, or read a word's color. `stet test --scripts` names
+that site in SITE."""
 import contextlib
 import functools
 import http.server
 import json
 import os
 import pathlib
-import re
 import shutil
 import subprocess
 import tempfile
 import threading
 
-
-def promised_screens():
-    """The sizes that README.md promises, from the list that the Stet tests use."""
-    listed = pathlib.Path("site/src/player.tests").read_text().split("const screens")[1].split("]")[0]
-    screens = [(int(width), int(height)) for width, height in re.findall(r"(\d+), (\d+)", listed)]
-    assert len(screens) >= 16
-    return screens
+MOUSE_BUTTON_BITS = {"left": 1, "right": 2}
 
 
 class Site(http.server.SimpleHTTPRequestHandler):
@@ -30,6 +24,7 @@ class Tab:
     def __init__(self, process, origin):
         self.process, self.origin = process, origin
         self.session, self.last_id, self.unread = {}, 0, b""
+        self.mouse_at, self.held_buttons = {"x": 0, "y": 0}, set()
         target = self.send("Target.createTarget", url="about:blank")
         self.session = self.send("Target.attachToTarget", flatten=True, **target)
         self.send("Page.enable")
@@ -56,7 +51,7 @@ class Tab:
                 return message
 
     def add_script(self, name):
-        """Has every later page run this file from test/ before its own code."""
+        """Has every later page run this file from test/helpers before its own code."""
         source = (pathlib.Path(__file__).parent / name).read_text()
         self.send("Page.addScriptToEvaluateOnNewDocument", source=source)
 
@@ -67,23 +62,15 @@ class Tab:
         assert "exceptionDetails" not in reply, (expression[:200], reply["result"])
         return reply["result"].get("value")
 
-    def visit(self, address="/", records=None):
-        """Opens the waiting room, with just these bests saved."""
-        self.load("/tooth.svg")
-        self.call("localStorage.clear")
-        if records:
-            self.call("localStorage.setItem", "molar.records", json.dumps({"by_patient": records}))
-        self.load(address)
-        self.call("playUntil", ".menu")
-        self.call("play", 2)
-
-    def load(self, address):
+    def visit(self, address):
         self.send("Page.navigate", url=self.origin + address)
         self.call("loaded")
 
-    def resize(self, width, height, density=1):
-        size = {"width": width, "height": height, "deviceScaleFactor": density}
-        self.send("Emulation.setDeviceMetricsOverride", mobile=False, **size)
+    def resize(self, width, height):
+        self.send("Emulation.setDeviceMetricsOverride", width=width, height=height, deviceScaleFactor=1, mobile=False)
+
+    def set_touch_screen(self, has_one):
+        self.send("Emulation.setTouchEmulationEnabled", enabled=has_one)
 
     def set_font_size(self, pixels):
         self.send("Page.setFontSizes", fontSizes={"standard": pixels})
@@ -93,16 +80,30 @@ class Tab:
         self.send("Emulation.setEmulatedMedia", features=[{"name": n, "value": v} for n, v in features.items()])
 
     def point_at(self, selector, text=""):
-        point = self.call("middleOf", selector, text)
-        self.send("Input.dispatchMouseEvent", type="mouseMoved", **point)
-        return point
+        self.move_mouse(self.call("middleOf", selector, text))
 
-    def click(self, selector, text=""):
+    def move_mouse(self, point):
+        self.mouse_at = point
+        self.send("Input.dispatchMouseEvent", type="mouseMoved", **point)
+
+    def mouse_down(self, button):
+        self.held_buttons.add(button)
+        self.send_mouse_button("mousePressed", button)
+
+    def mouse_up(self, button):
+        self.held_buttons.remove(button)
+        self.send_mouse_button("mouseReleased", button)
+
+    def send_mouse_button(self, kind, button):
+        held = sum(MOUSE_BUTTON_BITS[name] for name in self.held_buttons)
+        self.send("Input.dispatchMouseEvent", type=kind, button=button, buttons=held, clickCount=1, **self.mouse_at)
+
+    def click(self, selector, text="", button="left"):
         """Clicks the first match that has this text in it, and then takes the mouse away."""
-        point = self.point_at(selector, text)
-        for kind in ["mousePressed", "mouseReleased"]:
-            self.send("Input.dispatchMouseEvent", type=kind, button="left", clickCount=1, **point)
-        self.send("Input.dispatchMouseEvent", type="mouseMoved", x=0, y=0)
+        self.point_at(selector, text)
+        self.mouse_down(button)
+        self.mouse_up(button)
+        self.move_mouse({"x": 0, "y": 0})
 
     def key_down(self, key):
         self.send("Input.dispatchKeyEvent", type="keyDown", key=key)
@@ -134,16 +135,3 @@ def open_tab():
         command = ["sh", "-c", 'exec "$@" 3<&0 4>&1 >/dev/null 2>&1', "sh", program, *flags]
         with subprocess.Popen(command, stdin=subprocess.PIPE, stdout=subprocess.PIPE) as process:
             yield Tab(process, f"http://127.0.0.1:{server.server_port}")
-
-
-faults = []
-
-
-def expect(where, found, wanted):
-    """Notes a fault and goes on, so that one run lists them all."""
-    if found != wanted:
-        faults.append(f"{where}: found {found}, and not {wanted}")
-
-
-def finish():
-    raise SystemExit("\n".join(faults) or 0)

@@ -10,7 +10,7 @@ async function readPicture(base64) {
 
 // How bright each pixel of a box is, as WCAG measures it.
 function shades({ x, y, width, height }) {
-  const { data } = picture.getImageData(...[x, y, width, height].map(n => Math.ceil(n * devicePixelRatio)))
+  const { data } = picture.getImageData(...[x, y, width, height].map(Math.ceil))
   const linear = n => (n <= 10 ? n / 255 / 12.92 : ((n / 255 + 0.055) / 1.055) ** 2.4)
   return Array.from({ length: data.length / 4 }, (_, i) =>
     0.2126 * linear(data[4 * i]) + 0.7152 * linear(data[4 * i + 1]) + 0.0722 * linear(data[4 * i + 2]))
