@@ -18,11 +18,12 @@ function scrollCard(card, share) {
 }
 
 // What's wrong with the buttons that should stay in view below a card's words.
-async function footFaults(cardSelector, buttonSelector, shares) {
+async function footFaults(cardSelector, buttonSelector) {
   await settle()
   const card = all(cardSelector)[0], buttons = all(buttonSelector, card), faults = []
   const words = () => wordsIn(card).filter(({ parent }) => !buttons.includes(parent))
-  for (const share of shares) {
+  for (let tenth = 0; tenth <= 10; tenth++) {
+    const share = tenth / 10
     scrollCard(card, share)
     if (!buttons.every(button => whollyShows(button))) faults.push(`a button is hidden at ${share}`)
     const line = Math.min(...buttons.map(button => boxOf(button).top))
@@ -89,13 +90,6 @@ function reachFaults(selector) {
 
   scrollCard(card, 0)
   return [...faults, ...[...unseen].map(thing => `${wordsIn(card)[thing]?.text ?? nameOf(thing)} can't be reached`)]
-}
-
-// Plays until a report shows, and returns each fault that any frame had.
-async function faultsUntil(report) {
-  const faults = []
-  await playUntil(report, () => all(".gauges").length && faults.push(...descentFaults()))
-  return [...new Set([...faults, ...reportFaults()])]
 }
 
 // The font size of each piece of text, including any that this screen hides.

@@ -36,14 +36,19 @@ async function play(frames, millisecondsEach = 100) {
   await settle()
 }
 
-// Plays until something shows. `watch` is called before each frame.
-async function playUntil(selector, watch = () => {}) {
+// These are called with each frame that `playUntil` shows.
+const watchers = []
+
+// Plays until something shows.
+async function playUntil(selector) {
+  const watch = () => watchers.forEach(watcher => watcher())
   await settle()
   for (let tenth = 0; !document.querySelector(selector); tenth++) {
     if (tenth == 900) throw new Error(`${selector} never showed`)
     watch()
     await play(1)
   }
+  watch()
 }
 
 async function middleOf(selector, text) {

@@ -26,8 +26,6 @@ function backgroundOf(box) {
 const strongestContrast = (box, background = backgroundOf(box)) =>
   shades(box).reduce((most, shade) => Math.max(most, contrast(shade, background)), 1)
 
-const areReadable = selector => all(selector).every(element => strongestContrast(element.getBoundingClientRect()) >= 4.5)
-
 // Each row of stars or flinches, with ● for a solid one, ○ for a hollow one and ? for any other.
 function marks(selector) {
   return all(selector).map(row => all("svg", row).map(icon => {

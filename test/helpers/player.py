@@ -1,9 +1,6 @@
 """The steps of the game that the scripts share, as site/src/player.tests has for the Stet tests."""
 import json
 
-# A report that takes clicks.
-REPORT = ".report:not(.fresh)"
-
 
 def open_game(tab, address="/", records=None):
     """Opens the waiting room, with just these bests saved."""
@@ -16,19 +13,21 @@ def open_game(tab, address="/", records=None):
     tab.call("play", 2)
 
 
-def descend(tab, until="playUntil"):
+def descend(tab):
     """Returns on the frame in which the descent's clock starts."""
     tab.click(".go")
-    tab.call(until, ".prompt")
+    tab.call("playUntil", ".prompt")
 
 
-def hold_to_the_end(tab, until="playUntil"):
-    """Holds Space until the report takes clicks. `until` names the function in the page that plays
-    the frames, and this returns its answer."""
+def wait_for_report(tab):
+    """Returns once the report takes clicks."""
+    tab.call("playUntil", ".report:not(.fresh)")
+
+
+def hold_to_the_end(tab):
     tab.key_down(" ")
-    answer = tab.call(until, REPORT)
+    wait_for_report(tab)
     tab.key_up(" ")
-    return answer
 
 
 def figures(tab):

@@ -14,6 +14,9 @@ RECORDS = {key: {"score": 4000, "stars": 3} for key in ["bramble", "frost", "wal
 # Tall phones have a waiting room of their own, and the two windows are tight for a large report.
 MORE_SCREENS = [(360, 800), (390, 844), (1000, 640), (1024, 768)]
 
+# A card's buttons have to stay in view on these too. On the last two, every card has to scroll.
+FOOT_SCREENS = [(1280, 720), (1280, 1000), (568, 240), (320, 400)]
+
 
 def devices():
     """A tab with a mouse, and one with a touch screen, where Stet's look has larger words and buttons."""
@@ -31,6 +34,14 @@ def layouts(tab):
         for size in [16, 17, 20, 24]:
             tab.set_font_size(size)
             yield f"{screen} at {size} px", size
+
+
+def at_usual_size(tab, screens):
+    """Goes through these screens with the usual font size."""
+    tab.set_font_size(16)
+    for screen in screens:
+        tab.resize(*screen)
+        yield screen
 
 
 def growth(sizes, usual):

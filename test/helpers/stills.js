@@ -1,16 +1,11 @@
-// Keeps a copy of the page each time its words change shape, so that a descent can be played once
-// and then measured on any number of screens.
+// Keeps a copy of a descent or its report each time its words change shape, so that it can be played
+// once and then measured on any number of screens.
 const stills = new Map()
 
-function keepStill() {
-  const page = all("main")[0]
-  stills.set(page.textContent.replace(/\d/g, "0"), page.cloneNode(true))
-}
-
-async function filmUntil(selector) {
-  await playUntil(selector, () => all(".gauges").length && keepStill())
-  keepStill()
-}
+watchers.push(() => {
+  const page = all("main:has(.gauges, .report:not(.fresh))")[0]
+  if (page) stills.set(page.textContent.replace(/\d/g, "0"), page.cloneNode(true))
+})
 
 // What `measure` gives for each still in turn. The game can't be played after this.
 function measureStills(measure) {

@@ -2,15 +2,17 @@
 """At any font size up to 24 px, all of the waiting room and the help can be reached and read."""
 from helpers.faults import expect, finish
 from helpers.player import open_game
-from helpers.screens import RECORDS, devices, growth, layouts
+from helpers.screens import FOOT_SCREENS, RECORDS, at_usual_size, devices, growth, layouts
 
 
 def check(device, tab, card, buttons):
     tab.call("settle")
+    for screen in at_usual_size(tab, FOOT_SCREENS):
+        expect(f"{card} on {device} of {screen}", tab.call("footFaults", card, buttons), [])
+
     for layout, size in layouts(tab):
         where = f"{device} of {layout}"
-        faults = tab.call("reachFaults", card) + tab.call("footFaults", card, buttons, [0, 0.5, 1])
-        expect(f"{card} on {where}", faults, [])
+        expect(f"{card} on {where}", tab.call("reachFaults", card) + tab.call("footFaults", card, buttons), [])
         if card == ".menu":
             expect(f"the toolbar on {where}", tab.call("crowdingFaults", ".menu, .toolbar button"), [])
             expect(f"the patients on {where}", tab.call("crowdingFaults", ".patients button", False), [])
@@ -22,9 +24,14 @@ def check(device, tab, card, buttons):
 
 
 for device, tab in devices():
-    for address in ["/?walkin=0", "/?walkin=9998"]:
-        open_game(tab, address, RECORDS)
+    for address, records in [("/?walkin=0", RECORDS), ("/?walkin=9998", RECORDS), ("/?walkin=9999", None)]:
+        open_game(tab, address, records)
         check(device, tab, ".menu", "footer button")
+
+    # The page's own font size differs between the waiting room and a descent.
+    tab.press("p")
+    check(device, tab, ".help", "button")
+    tab.click(".help button")
     tab.click(".go")
     tab.press("p")
     check(device, tab, ".help", "button")
