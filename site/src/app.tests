@@ -1,8 +1,9 @@
 import test_tabs { TestColor, becomes_true, css, wait }
 import ./player {
-  canvas, descend, hold_to_the_end, is_rope_running, open_game, perfect_presses, play, readings,
-  wait_for_report,
+  canvas, descend, figures, hold_to_the_end, is_rope_running, open_game, perfect_presses, play,
+  readings, rope, wait_for_report,
 }
+import ./saves { best, store_bests, store_records_text, stored_records }
 
 with test_tabs
 
@@ -49,7 +50,7 @@ test "the game runs at the same speed at any frame rate" {
 
   // This is 96 ticks, which leave 18.92 m. The gauge reads the same if the last is still just due.
   wait(800ms)
-  expect readings(tab)[0] == "18.9 m"
+  expect rope(tab) == "18.9 m"
 }
 
 test "the rope runs until the last of the mouse and a key lets go" {
@@ -96,7 +97,7 @@ test "a perfect descent is scored, reported and saved, and leads on to the next 
   play(tab, perfect_presses[3..])
   wait(2s)
   expect tab.has_text(css("h1"), "Spotless!")
-  expect tab.texts(css(".report dd")) == ["5 of 5", "0", "1,500", "1,500"]
+  expect figures(tab) == ["5 of 5", "0", "1,500", "1,500"]
   expect tab.is_visible("New best!")
   expect tab.count(css(".report .earned")) == 3
 
@@ -113,7 +114,7 @@ test "holding on to the end uses up the rope, and letting go then doesn't dismis
   descend(tab)
   tab.key_down("space")
   expect becomes_true(20s, () => tab.is_visible("Out of rope. Last swing!"))
-  expect readings(tab)[0] == "0.0 m"
+  expect rope(tab) == "0.0 m"
   wait(6s)
   tab.key_up("space")
   expect tab.has_text(css("h1"), "End of your rope")
@@ -124,19 +125,14 @@ test "holding on to the end uses up the rope, and letting go then doesn't dismis
 
 test "a score that's no higher isn't a new best, but its stars still count" {
   set_time_limit(120s)
-  best = each(1500, 1600)
+  saved = each(1500, 1600)
   tab = open_game()
-  tab.store(
-    :local,
-    "molar.records",
-    `{"by_patient":{"bramble":{"stars":2,"score":` + "{best}" + `}}}`,
-  )
+  store_bests(tab, [best("bramble", saved, 2)])
   descend(tab)
   play(tab, perfect_presses)
-  expect tab.texts(css(".report dd"))[2..] == ["1,500", best.with_commas()]
-    and tab.is_visible("Best")
+  expect figures(tab)[2..] == ["1,500", saved.with_commas()] and tab.is_visible("Best")
   tab.click("Waiting room")
-  expect tab.texts(css(".best"))[0] == best.with_commas() and tab.count(css(".earned")) == 3
+  expect tab.texts(css(".best"))[0] == saved.with_commas() and tab.count(css(".earned")) == 3
 }
 
 test "records that another tab saves during a descent aren't lost when it ends" {
@@ -144,11 +140,7 @@ test "records that another tab saves during a descent aren't lost when it ends" 
   tab = open_game()
   descend(tab)
   play(tab, perfect_presses[..3])
-  tab.store(
-    :local,
-    "molar.records",
-    `{"by_patient":{"bramble":{"stars":1,"score":1600},"brine":{"stars":1,"score":700}}}`,
-  )
+  store_bests(tab, [best("bramble", 1600, 1), best("brine", 700, 1)])
   play(tab, perfect_presses[3..])
 
   // A small window shows only the chosen patient's score.
@@ -158,28 +150,26 @@ test "records that another tab saves during a descent aren't lost when it ends" 
     and tab.count(css(".earned")) == 4
 }
 
-fn records_with(score: Int) -> Text { `{"by_patient":{"bramble":{"score":` + "{score}" + `}}}` }
-
 test "a new best is one that beats what's saved, whatever the tab last heard" {
   set_time_limit(120s)
   (heard, saved) = each((0, 1600), (1400, 1500), (1600, 1400))
   tab = open_game()
-  tab.store(:local, "molar.records", records_with(heard))
+  store_bests(tab, [best("bramble", heard, 0)])
   descend(tab)
-  tab.store(:local, "molar.records", records_with(saved), is_heard: false)
+  store_bests(tab, [best("bramble", saved, 0)], is_heard: false)
   play(tab, perfect_presses)
-  expect tab.texts(css(".report dd"))[2..] == ["1,500", max(1500, saved).with_commas()]
+  expect figures(tab)[2..] == ["1,500", max(1500, saved).with_commas()]
   expect tab.texts(css(".report dt"))[3] == if 1500 > saved { "New best!" } else { "Best" }
 }
 
 test "a descent can be finished when the saved records are damaged and there's no room for more" {
   set_time_limit(120s)
   tab = open_game()
-  tab.store(:local, "molar.records", `{"by_patient":{"bramble":{"stars":7}}}`)
+  store_records_text(tab, `{"by_patient":{"bramble":{"stars":7}}}`)
   tab.set_storage_full(true)
   descend(tab)
   play(tab, perfect_presses)
-  expect tab.texts(css(".report dd")) == ["5 of 5", "0", "1,500", "1,500"]
+  expect figures(tab) == ["5 of 5", "0", "1,500", "1,500"]
   expect tab.is_visible("New best!")
 }
 
@@ -195,7 +185,7 @@ test "each flinch is counted and ends the streak, and the third gets the dentist
   expect tab.has_text(css("h1"), "Spat out!")
 
   // There were two streaks of two cavities.
-  expect tab.texts(css(".report dd")) == ["4 of 7", "3", "600", "600"]
+  expect figures(tab) == ["4 of 7", "3", "600", "600"]
   expect tab.count(css(".report .earned")) == 1
 }
 
@@ -221,10 +211,10 @@ test "a spotless descent with a flinch earns two stars, and says how to earn the
   play(tab, [(24, 20), (13, 7), (4, 16), (11, 13), (8, 7), (7, 18), (18, 9)])
   wait_for_report(tab)
   expect tab.has_text(css("h1"), "Spotless!")
-  expect tab.texts(css(".report dd")) == ["5 of 5", "1", "900", "900"]
+  expect figures(tab) == ["5 of 5", "1", "900", "900"]
   expect tab.is_visible("New best!") and tab.count(css(".report .earned")) == 2
   expect tab.is_visible("Do that without a flinch to earn the third star.")
-  expect tab.stored(:local, "molar.records") == `{"by_patient":{"bramble":{"score":900,"stars":2}}}`
+  expect stored_records(tab) == `{"by_patient":{"bramble":{"score":900,"stars":2}}}`
 }
 
 test "a climb to the top of a cusp is reported, and its score of nothing isn't a new best" {
@@ -246,7 +236,7 @@ test "a climb to the top of a cusp is reported, and its score of nothing isn't a
   wait(100ms)
   hold_to_the_end(tab)
   expect tab.has_text(css("h1"), "Over the top!")
-  expect tab.texts(css(".report dd")) == ["0 of 5", "0", "0", "0"]
+  expect figures(tab) == ["0 of 5", "0", "0", "0"]
   expect tab.texts(css(".report dt"))[3] == "Best" and tab.count(css(".report .earned")) == 0
   expect tab.is_visible("Clean at least half of the cavities to earn a star.")
 }
@@ -255,12 +245,11 @@ test "one unreadable record starts every best again, and the old text is kept" {
   set_time_limit(120s)
   damaged = `{"by_patient":{"brine":{"score":3000,"stars":3},"frost":{"score":100,"stars":4}}}`
   tab = open_game()
-  tab.store(:local, "molar.records", damaged)
+  store_records_text(tab, damaged)
   tab.reload()
   expect tab.count(css(".stars")) == 6 and tab.count(css(".earned")) == 0
   descend(tab)
   play(tab, perfect_presses)
-  expect tab.stored(:local, "molar.records")
-    == `{"by_patient":{"bramble":{"score":1500,"stars":3}}}`
+  expect stored_records(tab) == `{"by_patient":{"bramble":{"score":1500,"stars":3}}}`
   expect tab.stored(:local, "molar.records.unread") == damaged
 }

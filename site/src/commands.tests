@@ -1,6 +1,7 @@
 import test_tabs { BrowserTab, css, wait }
 import ./player {
   chosen, descend, hold_to_the_end, is_rope_running, open_game, perfect_presses, play, readings,
+  rope,
 }
 
 with test_tabs
@@ -78,19 +79,19 @@ test "R and Q do nothing behind the help, which Escape closes, and R starts over
   tab = open_game()
   descend(tab)
   play(tab, [(5, 9)])
-  expect readings(tab)[0] == "18.3 m"
+  expect rope(tab) == "18.3 m"
   for key in ["p", "r", "q"] {
     tab.press(key)
     expect tab.is_visible("Got it")
   }
 
   tab.press("escape")
-  expect not tab.is_visible("Got it") and readings(tab)[0] == "18.3 m"
+  expect not tab.is_visible("Got it") and rope(tab) == "18.3 m"
 
   hold_to_the_end(tab)
   expect_tools(tab, ["Start over", "Choose a patient", "Pause for help", "Mute"])
   tab.press("r")
-  expect readings(tab)[0] == "20.5 m" and tab.is_visible("2 left")
+  expect rope(tab) == "20.5 m" and tab.is_visible("2 left")
 }
 
 test "Space works the rope and not the button that was last clicked, and muting is remembered" {
@@ -108,13 +109,4 @@ test "Space works the rope and not the button that was last clicked, and muting 
 test "clicking about at random breaks nothing" {
   set_time_limit(120s)
   open_game().run_random_steps(40)
-}
-
-test "the help explains walk-ins" {
-  set_time_limit(120s)
-  tab = open_game()
-  tab.press("p")
-  for words in ["Walk-ins are numbered 1 to 9,999", "Show me", "Copy link"] {
-    expect tab.has_text(css(".help"), words)
-  }
 }

@@ -1,10 +1,11 @@
 import test_tabs { BrowserTab, css, wait }
 import ./player {
-  canvas, chosen, demonstrated_presses, descend, enter_number, hold_to_the_end, is_rope_running,
-  open_game, play, readings, wait_for_report,
+  canvas, chosen, demonstrated_presses, descend, enter_number, figures, hold_to_the_end,
+  is_rope_running, open_game, play, readings, wait_for_report,
 }
 import ./rules/descent { Descent }
 import ./rules/walk_in { WalkIn }
+import ./saves { stored_records }
 
 with test_tabs
 
@@ -17,8 +18,6 @@ fn fail_at(number: Int) -> BrowserTab {
   tab
 }
 
-fn figures(tab: BrowserTab) -> List<Text> { tab.texts(css(".report dd")) }
-
 fn star_rows(tab: BrowserTab) -> (Int, Int) {
   (tab.count(css(".verdict .earned")), tab.count(css(".report dd .earned")))
 }
@@ -28,7 +27,7 @@ test "holding earns no star, and Show me then cleans the tooth, whatever is pres
   number = each(1, 60, 9999)
   tab = fail_at(number)
   expect star_rows(tab) == (0, 0)
-  (saved, best) = (tab.stored(:local, "molar.records"), figures(tab)[3])
+  (saved, best) = (stored_records(tab), figures(tab)[3])
   expect saved is not none
 
   tab.click("Show me")
@@ -44,7 +43,7 @@ test "holding earns no star, and Show me then cleans the tooth, whatever is pres
   expect star_rows(tab) == (3, 0)
   expect tab.is_visible("That was a demonstration, so nothing was saved.")
   expect tab.texts(css(".report dt"))[3] == "Best"
-  expect tab.stored(:local, "molar.records") == saved
+  expect stored_records(tab) == saved
 
   wait_for_report(tab)
   tab.click("Waiting room")
@@ -81,7 +80,7 @@ test "a demonstration shows its own button, and not the player's" {
 test "P pauses a demonstration, and Q leaves it with nothing saved" {
   set_time_limit(120s)
   tab = fail_at(60)
-  saved = tab.stored(:local, "molar.records")
+  saved = stored_records(tab)
   descend(tab, label: "Show me")
   wait(100ms * demonstrated_presses(60)[0].0)
   tab.press("p")
@@ -89,7 +88,7 @@ test "P pauses a demonstration, and Q leaves it with nothing saved" {
   tab.click("Got it")
   expect is_rope_running(tab) and tab.is_visible("Demonstration")
   tab.press("q")
-  expect chosen(tab) == ["Today: No. 60"] and tab.stored(:local, "molar.records") == saved
+  expect chosen(tab) == ["Today: No. 60"] and stored_records(tab) == saved
 
   descend(tab)
   wait(2s)
@@ -141,6 +140,5 @@ test "Go again on a demonstration's report starts the player's own descent" {
   expect not tab.is_visible("Demonstration")
   wait(3s)
   expect readings(tab)[..2] == ["20.5 m", "0 of 10"]
-  expect tab.stored(:local, "molar.records")
-    == `{"by_patient":{"walkin-9999":{"score":100,"stars":0}}}`
+  expect stored_records(tab) == `{"by_patient":{"walkin-9999":{"score":100,"stars":0}}}`
 }

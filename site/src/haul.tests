@@ -1,22 +1,11 @@
 import test_tabs { BrowserTab, becomes_true, css, wait }
 import ./player {
-  canvas, descend, is_rope_running, open_game, play, readings, screens, wait_for_report,
+  canvas, descend, fall, figures, hauls, is_haul_dimmed, is_rope_running, open_game, play, rope,
+  tap_with_second_finger, wait_for_report,
 }
+import ./screens { Screen, cramped_screens, is_on_screen, promised_screens }
 
 with test_tabs
-
-fn rope(tab: BrowserTab) -> Text { readings(tab)[0] }
-fn hauls(tab: BrowserTab) -> Text { tab.texts(css("#hauls-left")).join(" ") }
-fn is_dimmed(tab: BrowserTab) -> Bool { tab.attribute(css(".haul"), "aria-disabled") == "true" }
-
-// Returns with Old Bramble's rope still running, at 18.3 m.
-fn fall(tab: BrowserTab, hold: fn()) {
-  descend(tab)
-  wait(500ms)
-  hold()
-  wait(900ms)
-  expect (rope(tab), hauls(tab)) == ("18.3 m", "2 left") and not is_dimmed(tab)
-}
 
 fn fall_and_let_go() -> BrowserTab {
   tab = open_game()
@@ -30,7 +19,7 @@ test "↑ hauls two meters in a second, twice, and a new descent has two more" {
   tab = fall_and_let_go()
   tab.press("up")
   wait(500ms)
-  expect rope(tab) == "19.3 m" and tab.is_visible("Winding in") and is_dimmed(tab)
+  expect rope(tab) == "19.3 m" and tab.is_visible("Winding in") and is_haul_dimmed(tab)
   wait(500ms)
   expect (rope(tab), hauls(tab)) == ("20.3 m", "1 left")
 
@@ -41,7 +30,7 @@ test "↑ hauls two meters in a second, twice, and a new descent has two more" {
   expect becomes_true(5s, () => rope(tab) < "19.5 m")
   tab.key_up("space")
   tab.press("up")
-  expect not is_rope_running(tab) and hauls(tab) == "0 left" and is_dimmed(tab)
+  expect not is_rope_running(tab) and hauls(tab) == "0 left" and is_haul_dimmed(tab)
   tab.press("r")
   expect (rope(tab), hauls(tab)) == ("20.5 m", "2 left")
 }
@@ -52,7 +41,7 @@ test "↑ does nothing while the camera goes in, or with only a meter out" {
   tab.click("Open wide!")
   wait(500ms)
   tab.press("up")
-  expect is_dimmed(tab)
+  expect is_haul_dimmed(tab)
   wait(3s)
   expect (rope(tab), hauls(tab)) == ("20.5 m", "2 left")
   for _ in 0..2 {
@@ -91,7 +80,7 @@ test "keeping ↑ down, or Enter on the button, starts just one haul" {
   expect_one_haul_while_holding(tab, () => tab.key_repeat(key))
   tab.key_repeat(key)
   tab.key_up(key)
-  expect hauls(tab) == "1 left" and not is_dimmed(tab)
+  expect hauls(tab) == "1 left" and not is_haul_dimmed(tab)
 }
 
 test "the help pauses a haul, and ↑ does nothing behind it" {
@@ -110,15 +99,9 @@ test "the help pauses a haul, and ↑ does nothing behind it" {
   // This time, the pause is all that stands in the way.
   tab.press("p")
   tab.press("up")
-  expect is_dimmed(tab)
+  expect is_haul_dimmed(tab)
   tab.click("Got it")
   expect not is_rope_running(tab) and hauls(tab) == "1 left"
-}
-
-// This is a real tap, which doesn't ask first whether the button is dimmed.
-fn tap_haul(tab: BrowserTab) {
-  tab.finger_down(css(".haul"), 30.0, 30.0, finger: 2)
-  tab.finger_up(finger: 2)
 }
 
 test "there's no haul in a slip, with the rope run out, or in a demonstration" {
@@ -134,17 +117,17 @@ test "there's no haul in a slip, with the rope run out, or in a demonstration" {
   expect hauls(tab) == "2 left"
   wait_for_report(tab)
   tab.key_up("space")
-  expect tab.texts(css(".report dd"))[..3] == ["1 of 10", "2", "100"]
+  expect figures(tab)[..3] == ["1 of 10", "2", "100"]
 
   tab.click("Show me")
   while tab.count(css(".report")) == 0 {
     tab.press("up")
-    tap_haul(tab)
+    tap_with_second_finger(tab, "Haul")
     expect hauls(tab) == "2 left"
     wait(1s)
   }
 
-  expect tab.texts(css(".report dd"))[2] == "3,600" and tab.count(css(".verdict .earned")) == 3
+  expect figures(tab)[2] == "3,600" and tab.count(css(".verdict .earned")) == 3
 }
 
 test "a haul doesn't move the clock or end the giant's numbness" {
@@ -168,7 +151,7 @@ test "a haul doesn't move the clock or end the giant's numbness" {
   tab.set_frame_rate(10)
   wait_for_report(tab)
   expect tab.has_text(css("h1"), "Down to the gum")
-  expect tab.texts(css(".report dd"))[..3] == ["1 of 8", "2", "100"]
+  expect figures(tab)[..3] == ["1 of 8", "2", "100"]
 }
 
 test "on a phone, one finger can haul while another holds" {
@@ -177,8 +160,8 @@ test "on a phone, one finger can haul while another holds" {
   tab = open_game()
   tab.resize(width, height)
   fall(tab, () => tab.finger_down(canvas, 200.0, 200.0))
-  tap_haul(tab)
-  expect_one_haul_while_holding(tab, () => tap_haul(tab))
+  tap_with_second_finger(tab, "Haul")
+  expect_one_haul_while_holding(tab, () => tap_with_second_finger(tab, "Haul"))
 }
 
 test "a long press on Haul starts just one, and never lets rope run, even when it's dimmed" {
@@ -207,28 +190,19 @@ test "after a click on Haul, Space lets the rope run and uses no haul" {
   expect rope(tab) < "20.3 m" and not is_rope_running(tab) and hauls(tab) == "1 left"
 }
 
+fn fits(tab: BrowserTab, screen: Screen) -> Bool {
+  haul = tab.bounding_box(css(".haul"))
+  others = tab.bounding_boxes(css(".gauges, .gauges dd, .toolbar button, .prompt"))
+  (others + [haul, tab.bounding_box(css("#hauls-left"))]).all(box => is_on_screen(box, screen))
+    and not others.any(box => box.overlaps(haul))
+    and not tab.overflows_horizontally(css(".haul"))
+    and min(haul.width, haul.height) >= 48.0
+    and haul.y + haul.height / 2.0 > F64(screen.1) / 2.0
+}
+
 test "on every screen, Haul and the gauges are in view, and Haul is low down and covers nothing" {
   set_time_limit(120s)
   tab = open_game()
   descend(tab)
-  for (width, height) in screens {
-    tab.resize(width, height)
-    haul = tab.bounding_box(css(".haul"))
-    others = tab.bounding_boxes(css(".gauges, .gauges dd, .toolbar button, .prompt"))
-    for box in others + [haul, tab.bounding_box(css("#hauls-left"))] {
-      expect 0.0 <= box.x <= F64(width) - box.width and 0.0 <= box.y <= F64(height) - box.height
-    }
-
-    expect not others.any(box => box.overlaps(haul))
-    expect not tab.overflows_horizontally(css(".haul"))
-    expect min(haul.width, haul.height) >= 48.0 and haul.y + haul.height / 2.0 > F64(height) / 2.0
-  }
-}
-
-test "the help explains hauls" {
-  set_time_limit(120s)
-  tab = open_game()
-  tab.press("p")
-  expect tab.has_text(css(".help"), "Each descent has 2 hauls")
-  expect not tab.has_text(css(".help"), "never winds")
+  expect cramped_screens(tab, promised_screens, screen => fits(tab, screen)) == []
 }

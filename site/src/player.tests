@@ -1,18 +1,9 @@
 // The steps that the page's tests share.
-import json
 import test_tabs { BrowserTab, becomes_true, css, open_tab, wait }
 import ./rules/numbers { Number }
 import ./rules/walk_in { WalkIn }
 
 pub const canvas = css(".stage")
-
-const screens_file: Str = embed "promised_screens.json"
-
-// Phones with and without the browser's bars, both ways up, and then some windows. The scripts in
-// test/ read the same file.
-pub const screens = json.decode<List<(Int, Int)>>(screens_file) catch _ {
-  panic("promised_screens.json is damaged")
-}
 
 // A small window and ten frames a second keep these tests quick. A frame is then twelve ticks.
 pub fn open_game(address: Str = "/", browser: Str = "tab") -> BrowserTab {
@@ -43,12 +34,42 @@ pub const perfect_presses: List<(Int, Int)> = [
   (24, 20), (13, 7), (5, 11), (4, 9), (13, 6), (7, 18), (18, 9),
 ]
 
+// The gauges' Rope, Cleaned, Flinches and Score. Flinches has no words.
 pub fn readings(tab: BrowserTab) -> List<Text> { tab.texts(css(".gauges dd")) }
+pub fn rope(tab: BrowserTab) -> Text { readings(tab)[0] }
+pub fn hauls(tab: BrowserTab) -> Text { tab.texts(css("#hauls-left")).join(" ") }
+
+pub fn is_haul_dimmed(tab: BrowserTab) -> Bool {
+  tab.attribute(css(".haul"), "aria-disabled") == "true"
+}
+
+// The report's Cleaned, Flinches, Score and Best.
+pub fn figures(tab: BrowserTab) -> List<Text> { tab.texts(css(".report dd")) }
 
 pub fn is_rope_running(tab: BrowserTab) -> Bool {
-  before = readings(tab)[0]
+  before = rope(tab)
   wait(600ms)
-  readings(tab)[0] != before
+  rope(tab) != before
+}
+
+// Returns with Old Bramble's rope still running, at 18.3 m. `hold` puts the button down.
+pub fn fall(tab: BrowserTab, hold: fn()) {
+  descend(tab)
+  wait(500ms)
+  hold()
+  wait(900ms)
+  expect (rope(tab), hauls(tab)) == ("18.3 m", "2 left") and not is_haul_dimmed(tab)
+}
+
+pub fn put_second_finger_on(tab: BrowserTab, target: Str) {
+  box = tab.bounding_box(target)
+  tab.finger_down(target, box.width / 2.0, box.height / 2.0, finger: 2)
+}
+
+// This is a real tap, which doesn't ask first whether the button is dimmed.
+pub fn tap_with_second_finger(tab: BrowserTab, target: Str) {
+  put_second_finger_on(tab, target)
+  tab.finger_up(finger: 2)
 }
 
 pub fn enter_number(tab: BrowserTab, text: Str) {

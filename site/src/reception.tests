@@ -2,9 +2,10 @@ import clock { FakeClock }
 import test_tabs { BrowserTab, TestColor, css, open_blank_tab, role, wait }
 import time
 import ./player {
-  demonstrated_presses, play, canvas, chosen, descend, enter_number, hold_to_the_end, open_game,
-  readings,
+  canvas, chosen, demonstrated_presses, descend, enter_number, figures, hold_to_the_end, open_game,
+  play, readings,
 }
+import ./saves { best, store_bests, stored_records }
 
 with test_tabs
 
@@ -56,7 +57,7 @@ test "a descent that goes on past midnight stays with its own number" {
     first_readings = readings(tab)
     hold_to_the_end(tab)
     expect heading(tab) == ["Walk-in No. 60"]
-    expect tab.stored(:local, "molar.records")?.starts_with(`{"by_patient":{"walkin-60":`) == true
+    expect stored_records(tab)?.starts_with(`{"by_patient":{"walkin-60":`) == true
 
     descend(tab, label: "Go again")
     expect readings(tab) == first_readings
@@ -121,7 +122,7 @@ test "each random walk-in is another" {
 test "a walk-in's result is its own, and records from before there were walk-ins are kept" {
   set_time_limit(120s)
   tab = open_game()
-  tab.store(:local, "molar.records", `{"by_patient":{"bramble":{"score":1500,"stars":3}}}`)
+  store_bests(tab, [best("bramble", 1500, 3)])
   enter_number(tab, "1")
   descend(tab)
   hold_to_the_end(tab)
@@ -133,15 +134,10 @@ test "a walk-in's result is its own, and records from before there were walk-ins
 test "the waiting room counts the walk-ins that have three stars" {
   set_time_limit(120s)
   tab = open_game()
-  tab.store(
-    :local,
-    "molar.records",
-    `{"by_patient":{"walkin-7":{"stars":3},"walkin-8":{"stars":2}}}`,
-  )
+  store_bests(tab, [best("walkin-7", 0, 3), best("walkin-8", 0, 2)])
   expect tab.texts(css(".walk-ins header small")) == ["1 walk-in has three stars"]
 
-  bests = List.filled_by(9999, i => `"walkin-` + "{i + 1}" + `":{"score":4000,"stars":3}`)
-  tab.store(:local, "molar.records", `{"by_patient":{` + bests.join(",") + "}}")
+  store_bests(tab, List.filled_by(9999, i => best("walkin-{i + 1}", 4000, 3)))
   expect tab.texts(css(".walk-ins header small")) == ["9,999 walk-ins have three stars"]
 }
 
@@ -178,7 +174,7 @@ fn middling_descent(tab: BrowserTab) -> List<Text> {
   descend(tab)
   play(tab, demonstrated_presses(417)[..5])
   hold_to_the_end(tab)
-  tab.texts(css(".report dd"))
+  figures(tab)
 }
 
 // The giant's hair, skin and coat.
@@ -193,8 +189,8 @@ test "a copied link gives a friend's phone the same giant and the same tooth, a 
   other_giant = looks(tab)
   enter_number(tab, "417")
   giant = looks(tab)
-  figures = middling_descent(tab)
-  expect giant != other_giant and figures[2] != "0"
+  reported = middling_descent(tab)
+  expect giant != other_giant and reported[2] != "0"
   tab.click("Copy link")
   link = try tab.copied()
   expect link.starts_with("http") and link.ends_with("/?walkin=417")
@@ -206,5 +202,5 @@ test "a copied link gives a friend's phone the same giant and the same tooth, a 
   expect chosen(phone) == ["No. 417"] and phone.count(css(".earned")) == 0
   expect today(phone) == "Today: No. 67" and looks(phone) == giant
   phone.resize(390, 664)
-  expect middling_descent(phone) == figures
+  expect middling_descent(phone) == reported
 }

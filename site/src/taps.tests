@@ -1,7 +1,9 @@
 import test_tabs { BrowserTab, css, wait }
 import ./player {
-  canvas, chosen, descend, hold_to_the_end, is_rope_running, open_game, play, readings,
+  canvas, chosen, descend, fall, hold_to_the_end, is_rope_running, open_game, play,
+  put_second_finger_on, rope, tap_with_second_finger,
 }
+import ./saves { stored_records }
 
 with test_tabs
 
@@ -11,46 +13,31 @@ fn open_phone() -> BrowserTab {
   tab
 }
 
-// Returns with the first finger on the picture, and Old Bramble's rope running at 18.3 m.
-fn fall() -> BrowserTab {
+fn fall_with_one_finger() -> BrowserTab {
   tab = open_phone()
-  descend(tab)
-  wait(500ms)
-  tab.finger_down(canvas, 100.0, 200.0)
-  wait(900ms)
-  expect readings(tab)[0] == "18.3 m"
+  fall(tab, () => tab.finger_down(canvas, 100.0, 200.0))
   tab
-}
-
-fn put_second_finger_on(tab: BrowserTab, target: Str) {
-  box = tab.bounding_box(target)
-  tab.finger_down(target, box.width / 2.0, box.height / 2.0, finger: 2)
-}
-
-fn tap_with_second_finger(tab: BrowserTab, target: Str) {
-  put_second_finger_on(tab, target)
-  tab.finger_up(finger: 2)
 }
 
 fn is_muted(tab: BrowserTab) -> Bool { tab.attribute("Mute", "aria-pressed") == "true" }
 
 test "a second finger pauses a fall, and the rope is gripped if the first has lifted by the end" {
   set_time_limit(120s)
-  tab = fall()
+  tab = fall_with_one_finger()
   tap_with_second_finger(tab, "Pause for help")
   wait(1s)
-  expect tab.is_visible("Got it") and readings(tab)[0] == "18.3 m"
+  expect tab.is_visible("Got it") and rope(tab) == "18.3 m"
   tab.finger_up()
   wait(1s)
   tab.tap("Got it")
   wait(1s)
-  expect not tab.is_visible("Got it") and readings(tab)[0] == "18.3 m"
+  expect not tab.is_visible("Got it") and rope(tab) == "18.3 m"
   expect tab.is_visible("Hold anywhere, or hold Space")
 }
 
 test "a second finger mutes, hauls, starts over and leaves" {
   set_time_limit(120s)
-  tab = fall()
+  tab = fall_with_one_finger()
   tap_with_second_finger(tab, "Mute")
   expect is_muted(tab) and is_rope_running(tab)
   tap_with_second_finger(tab, "Mute")
@@ -58,11 +45,11 @@ test "a second finger mutes, hauls, starts over and leaves" {
   tap_with_second_finger(tab, "Haul")
   expect tab.is_visible("1 left")
   tap_with_second_finger(tab, "Start over")
-  expect tab.is_visible("2 left") and readings(tab)[0] == "20.5 m"
+  expect tab.is_visible("2 left") and rope(tab) == "20.5 m"
   tap_with_second_finger(tab, "Choose a patient")
   tab.finger_up()
   wait(1s)
-  expect chosen(tab) == ["Old Bramble"] and tab.stored(:local, "molar.records") is none
+  expect chosen(tab) == ["Old Bramble"] and stored_records(tab) is none
   expect not tab.is_visible("Got it") and not is_muted(tab)
 }
 
@@ -145,14 +132,14 @@ test "in a descent and its help, a tap on any button does what a click does, wha
   expect_taps_like_clicks(each(Place.descent, Place.help), Way.all[1..])
 }
 
-test "so does a second finger's tap on any button of the waiting room or a report" {
+test "in the waiting room and a report, a second finger's tap on any button does what a click does" {
   set_time_limit(600s)
   expect_taps_like_clicks(each(Place.waiting_room, Place.report), [:held_throughout])
 }
 
 test "a second finger's tap counts when both fingers have drifted, as real ones do" {
   set_time_limit(120s)
-  tab = fall()
+  tab = fall_with_one_finger()
   tab.finger_move(canvas, 160.0, 300.0)
   put_second_finger_on(tab, "Mute")
   tab.finger_move("Mute", 26.0, 26.0, finger: 2)
@@ -187,7 +174,7 @@ test "a finger doesn't press a button that appears beneath it" {
 
 test "a second finger that slides off a button presses nothing" {
   set_time_limit(120s)
-  tab = fall()
+  tab = fall_with_one_finger()
   put_second_finger_on(tab, "Pause for help")
   tab.finger_move("Mute", 20.0, 20.0, finger: 2)
   tab.finger_up(finger: 2)
@@ -196,7 +183,7 @@ test "a second finger that slides off a button presses nothing" {
 
 test "a second finger that stays on Haul for longer than the haul uses just one" {
   set_time_limit(120s)
-  tab = fall()
+  tab = fall_with_one_finger()
   put_second_finger_on(tab, "Haul")
   wait(1500ms)
   tab.finger_up(finger: 2)

@@ -15,3 +15,13 @@ test "only walk-ins with all three stars are counted, and each just once" {
   for number in [1, 9999, 1] { _ = records.enter(:walk_in(number), 1500, 3) }
   expect records.three_star_walk_ins() == 2
 }
+
+test "a saved best is read with its fields in either order, and one that's missing is nothing" {
+  records = json.decode<Records>(
+    `{"by_patient":{"bramble":{"stars":2,"score":1600},"brine":{"score":700},"walkin-7":{"stars":3}}}`
+  )
+
+  expect records.best(:regular(:bramble)) == Best { score: 1600, stars: 2 }
+  expect records.best(:regular(:brine)) == Best { score: 700, stars: 0 }
+  expect records.best(:walk_in(7)) == Best { score: 0, stars: 3 }
+}

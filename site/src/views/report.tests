@@ -1,32 +1,13 @@
 import test_tabs { BrowserTab, becomes_true, css, wait }
-import ../player {
-  descend, hold_to_the_end, open_game, perfect_presses, play, screens, wait_for_report,
-}
+import ../player { descend, hold_to_the_end, open_game, perfect_presses, play, wait_for_report }
+import ../screens { cramped_screens, is_card_in_view, promised_screens }
 
 with test_tabs
 
-// The screens on which some of the report is covered, cut off or has to be scrolled to.
-fn cramped_screens(tab: BrowserTab) -> List<(Int, Int)> {
-  var cramped = List<(Int, Int)>()
-  for (width, height) in screens {
-    tab.resize(width, height)
-    if not is_all_in_view(tab, F64(width), F64(height)) { cramped.push((width, height)) }
-  }
-
-  cramped
-}
-
-fn is_all_in_view(tab: BrowserTab, width: F64, height: F64) -> Bool {
-  (card, footer) = (tab.bounding_box(css(".report")), tab.bounding_box(css(".report footer")))
-  tools = tab.bounding_boxes(css(".toolbar button"))
-  parts = tab.bounding_boxes(
-    css(".report h1, .report .stars span, .report p, .report dl div, .verdict button")
-  )
-  0.0 <= card.x <= width - card.width
-    and 0.0 <= card.y <= height - card.height
-    and not tab.overflows_horizontally(css(".report"))
-    and not tools.any(tool => tool.overlaps(card))
-    and parts.all(part => part.y >= card.y and part.y + part.height <= footer.y)
+// None of the report is covered, cut off or has to be scrolled to, on any screen.
+fn expect_all_in_view(tab: BrowserTab) {
+  parts = ".report h1, .report .stars span, .report p, .report dl div, .verdict button"
+  expect cramped_screens(tab, promised_screens, screen => is_card_in_view(tab, screen, parts)) == []
 }
 
 test "a perfect descent's report is all in view on every screen" {
@@ -35,10 +16,10 @@ test "a perfect descent's report is all in view on every screen" {
   descend(tab)
   play(tab, perfect_presses)
   wait(2s)
-  expect cramped_screens(tab) == []
+  expect_all_in_view(tab)
 }
 
-test "so is the report that has the most words" {
+test "the report that has the most words is all in view on every screen" {
   set_time_limit(120s)
   tab = open_game()
   tab.click(css(".patients b", text: "Granny Granite"))
@@ -46,14 +27,14 @@ test "so is the report that has the most words" {
   tab.key_down("space")
   expect becomes_true(30s, () => tab.has_text(css("h1"), "End of your rope"))
   wait(2s)
-  expect cramped_screens(tab) == []
+  expect_all_in_view(tab)
 }
 
 fn expect_room_for_the_link(tab: BrowserTab) {
   wait_for_report(tab)
-  expect cramped_screens(tab) == []
+  expect_all_in_view(tab)
   tab.click("Copy link")
-  expect cramped_screens(tab) == []
+  expect_all_in_view(tab)
   tab.resize(800, 410)
 }
 
@@ -68,7 +49,7 @@ fn expect_room_for_a_walk_in() {
   expect_room_for_the_link(tab)
 }
 
-test "so is a walk-in's and its demonstration's, before and after the link is copied" {
+test "a walk-in's report and its demonstration's are all in view, before and after the link is copied" {
   set_time_limit(120s)
   expect_room_for_a_walk_in()
 }
@@ -79,7 +60,8 @@ RefusingCopier is Copier {
   fn put(self, _text: Str) -> Copier.put { :refused }
 }
 
-test "so are they when the link has to be shown" with Copier = RefusingCopier {} {
+test "a walk-in's report and its demonstration's are all in view when the link has to be shown"
+    with Copier = RefusingCopier {} {
   set_time_limit(120s)
   expect_room_for_a_walk_in()
 }
