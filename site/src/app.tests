@@ -3,6 +3,7 @@ import ./player {
   canvas, descend, figures, hold_to_the_end, is_rope_running, open_game, perfect_presses, play,
   readings, rope, wait_for_report,
 }
+import ./rules/presses { cusp_taps }
 import ./saves { best, store_bests, store_records_text, stored_records }
 
 with test_tabs
@@ -221,18 +222,8 @@ test "a climb to the top of a cusp is reported, and its score of nothing isn't a
   set_time_limit(120s)
   tab = open_game()
   tab.set_frame_rate(20)
-  tab.click("Open wide!")
-  while tab.count(css(".prompt")) == 0 { wait(50ms) }
-  for (grip, run) in [
-    (1, 4), (1, 1), (1, 2), (5, 3), (4, 1), (4, 4), (3, 3), (2, 4), (2, 3), (1, 3), (24, 3), (3, 8),
-    (1, 4), (1, 4), (3, 36),
-  ] {
-    wait(50ms * grip)
-    tab.key_down("space")
-    wait(50ms * run)
-    tab.key_up("space")
-  }
-
+  descend(tab, frame: 50ms)
+  play(tab, cusp_taps, frame: 50ms)
   wait(100ms)
   hold_to_the_end(tab)
   expect tab.has_text(css("h1"), "Over the top!")

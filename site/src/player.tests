@@ -1,6 +1,7 @@
 // The steps that the page's tests share.
 import test_tabs { BrowserTab, becomes_true, css, open_tab, wait }
 import ./rules/numbers { Number }
+import ./rules/presses { GripAndRun, winning_presses }
 import ./rules/walk_in { WalkIn }
 
 pub const canvas = css(".stage")
@@ -14,25 +15,23 @@ pub fn open_game(address: Str = "/", browser: Str = "tab") -> BrowserTab {
 }
 
 // Returns on the frame in which the descent's clock starts.
-pub fn descend(tab: BrowserTab, label: Str = "Open wide!") {
+pub fn descend(tab: BrowserTab, label: Str = "Open wide!", frame: Duration = 100ms) {
   tab.click(label)
-  while tab.count(css(".prompt")) == 0 { wait(100ms) }
+  while tab.count(css(".prompt")) == 0 { wait(frame) }
 }
 
-// Each press is the tenths of a second to grip for, and then the tenths to hold Space for.
-pub fn play(tab: BrowserTab, presses: [(Int, Int)]) {
+// Plays these with Space. Their lengths are in frames.
+pub fn play(tab: BrowserTab, presses: [GripAndRun], frame: Duration = 100ms) {
   for (grip, run) in presses {
-    wait(100ms * grip)
+    wait(frame * grip)
     tab.key_down("space")
-    wait(100ms * run)
+    wait(frame * run)
     tab.key_up("space")
   }
 }
 
 // This cleans each of Old Bramble's five cavities within four seconds of the one before.
-pub const perfect_presses: List<(Int, Int)> = [
-  (24, 20), (13, 7), (5, 11), (4, 9), (13, 6), (7, 18), (18, 9),
-]
+pub const perfect_presses = winning_presses(:bramble)
 
 // The gauges' Rope, Cleaned, Flinches and Score. Flinches has no words.
 pub fn readings(tab: BrowserTab) -> List<Text> { tab.texts(css(".gauges dd")) }
@@ -79,7 +78,7 @@ pub fn enter_number(tab: BrowserTab, text: Str) {
 
 pub fn chosen(tab: BrowserTab) -> List<Text> { tab.texts(css(`.patients [aria-pressed="true"] b`)) }
 
-pub fn demonstrated_presses(number: Number) -> List<(Int, Int)> {
+pub fn demonstrated_presses(number: Number) -> List<GripAndRun> {
   WalkIn(number).demonstration.presses.map(press => (Int(press.grip), Int(press.run)))
 }
 

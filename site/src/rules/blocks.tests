@@ -2,12 +2,19 @@
 // in centimeters.
 import vectors { vec2 }
 import ./geometry { Point, Segment, Vector }
+import ./molar { Plan }
 import ./tooth { Outline, Tooth }
 
 pub fn at(x: F64, y: F64) -> Point { Point.nearest(vec2(x, y)) }
 
 pub fn block(left: F64, top: F64, right: F64, bottom: F64) -> Outline {
   [at(left, top), at(right, top), at(right, bottom), at(left, bottom)]
+}
+
+// A plan with no spot for the dentist to touch. A tooth with no cavity would be spotless
+// at once, so this has one that's out of reach.
+pub fn with_nothing_in_reach(plan: Plan) -> Plan {
+  Plan { ..plan, cavities: [vec2(1200.0, 2800.0)], tender_spots: [] }
 }
 
 // This counts crossings in floats, so it shares nothing with the rope's own check.

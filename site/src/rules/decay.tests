@@ -2,6 +2,7 @@ import ./descent { Descent }
 import ./plans
 import ./scout { find_way }
 
+// Just the ledges and bumps, as `lay_out` gives them to `add_spots`.
 fn bare(plan: Plan) -> Plan {
   Plan { rope_meters: 27, ledges: plan.ledges, bumps: plan.bumps }
 }

@@ -1,4 +1,4 @@
-import ./blocks { is_inside }
+import ./blocks { is_inside, with_nothing_in_reach }
 import ./descent { expect_no_stranding }
 import ./tooth { Tooth }
 
@@ -41,8 +41,5 @@ test "each style has its share of ledges and bumps" (style: Style, seed: u32) {
 test "no ledge or bump strands the dentist" {
   set_time_limit(120s)
   var dice = Dice(each(1, 2))
-  plan = lay_out(each(Style.all), edit dice)
-
-  // A tooth with no cavity would be spotless at once, so this has one that's out of reach.
-  expect_no_stranding(Plan { ..plan, cavities: [vec2(1200.0, 2800.0)] })
+  expect_no_stranding(with_nothing_in_reach(lay_out(each(Style.all), edit dice)))
 }

@@ -1,13 +1,9 @@
 import vectors { vec2 }
+import ./blocks { with_nothing_in_reach }
 import ./plans
 
-// A tooth with no cavity would be spotless at once, so this has one that's out of reach.
-fn bare(plan: Plan) -> Plan {
-  Plan { ..plan, cavities: [vec2(1200.0, 2800.0)], tender_spots: [] }
-}
-
 test "playing a way's script follows its path, with a meter of rope to spare" {
-  plan = bare(each(plans.zigzag, plans.pearls, plans.icefall))
+  plan = with_nothing_in_reach(each(plans.zigzag, plans.pearls, plans.icefall))
   var dice = Dice(each(1, 2)), descent = Descent(plan)
   way = find_way(plan, edit dice)
   expect way.undersides.size >= 2
@@ -20,7 +16,7 @@ test "playing a way's script follows its path, with a meter of rope to spare" {
 }
 
 test "playing a way's script cleans cavities that are put on its undersides" {
-  plan = bare(each(plans.zigzag, plans.pearls, plans.icefall))
+  plan = with_nothing_in_reach(each(plans.zigzag, plans.pearls, plans.icefall))
   var dice = Dice(each(1, 2))
   way = find_way(plan, edit dice)
   cavities = way.undersides.map(spot => spot.at + spot.outward)
