@@ -1,4 +1,5 @@
 // A game in which a tiny dentist swings down a giant's tooth on a rope.
+import ./bests
 import ./button
 import ./commands
 import ./copier { BrowserCopier, Copier }
@@ -15,7 +16,7 @@ import ./views/report { Report }
 with Copier = BrowserCopier {}
 
 // Results are entered in just one place, which first asks whether the descent counts.
-claim never uses Records.enter except [game.save_result]
+claim never uses Records.enter except [bests.save_result]
 
 view Page() {
   <main

@@ -14,11 +14,12 @@ import ./rules/forecast { Forecast }
 import ./paint/spots
 import ./paint/shapes { Pen, placed }
 import ./rules/geometry { Vector }
+import ./viewpoint
 
 pub fn paint(pen: Pen, screen: Vector, seconds: F64) {
   pen.save()
   aim(pen, screen)
-  if game.closeness < 1.0 {
+  if not viewpoint.is_in_groove {
     giant.paint_face(pen, costume_of(game.patient), mood(), seconds)
   }
 
@@ -31,12 +32,12 @@ pub fn paint(pen: Pen, screen: Vector, seconds: F64) {
 
 // Sets the pen to draw in the world's centimeters.
 fn aim(pen: Pen, screen: Vector) {
-  if not game.wants_less_motion() {
+  if not viewpoint.wants_less_motion() {
     for burst in game.recent { pen.translate(burst.jolt().x, burst.jolt().y) }
   }
 
-  close = camera.close_shot(screen, game.focus, game.descent.dentist.position())
-  shot = camera.between(camera.wide_shot(screen), close, game.closeness)
+  close = camera.close_shot(screen, viewpoint.focus, game.descent.dentist.position())
+  shot = camera.between(camera.wide_shot(screen), close, viewpoint.closeness)
   pen.translate(screen.x / 2.0, screen.y / 2.0)
   pen.scale(shot.zoom, shot.zoom)
   pen.translate(-shot.center.x, -shot.center.y)
@@ -64,10 +65,10 @@ fn paint_forecast(pen: Pen, seconds: F64) {
 
 // The insets slide up into the corners as the camera arrives.
 fn paint_insets(pen: Pen, screen: Vector, outline: Path2D, seconds: F64) {
-  if game.closeness < 0.8 { return }
+  if viewpoint.closeness < 0.8 { return }
   scale = (min(screen.x, screen.y) / 520.0).clamp(0.6, 1.9)
   inset = 50.0 * scale + 12.0
-  base = screen.y - 12.0 + (1.0 - game.closeness) * 800.0 * scale
+  base = screen.y - 12.0 + (1.0 - viewpoint.closeness) * 800.0 * scale
   placed(pen, vec2(inset, base), 0.0, scale, () => {
     insets.paint_portrait(pen, costume_of(game.patient), mood(), seconds)
   })

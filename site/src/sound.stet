@@ -1,7 +1,9 @@
 // The game's sounds, which are all made from sliding tones.
 import browser
 import storage
+import ./rules/dentist { Dentist }
 import ./rules/descent { Ending, Event }
+import ./rules/geometry { grains_per_centimeter }
 
 live mute_setting = storage.slot("molar.muted", false)
 pub live is_muted = @mute_setting.value
@@ -34,11 +36,26 @@ pub fn conclude(ending: Ending) {
   }
 }
 
-pub fn ratchet() {
+// What can be heard of the rope. It clicks once for each notch that runs out or comes back, and
+// twangs as it takes the dentist's weight.
+pub type Reel { notch: Int, is_gripped: Bool }
+
+const notch_length = 25 * grains_per_centimeter
+
+pub fn Reel.of(dentist: Dentist) -> Reel {
+  Reel { notch: dentist.rope.paid_out / notch_length, is_gripped: dentist.hold == :gripped }
+}
+
+pub fn follow_reel(before: Reel, after: Reel) {
+  if after.notch != before.notch { ratchet() }
+  if after.is_gripped and not before.is_gripped { twang() }
+}
+
+fn ratchet() {
   play(Tone { wave: :square, from: 900.0, to: 400.0, seconds: 0.025, volume: 0.025 })
 }
 
-pub fn twang() { play(Tone { from: 110.0, to: 240.0, seconds: 0.22 }) }
+fn twang() { play(Tone { from: 110.0, to: 240.0, seconds: 0.22 }) }
 
 // Its pitch slides between two frequencies as it fades.
 data Tone {

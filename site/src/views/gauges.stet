@@ -63,7 +63,7 @@ view Flinches(count: Int) {
 }
 
 fn prompt() -> Str? {
-  if game.descent.ending is not none or game.closeness < 1.0 { return none }
+  if game.descent.ending is not none or not game.has_clock_started { return none }
   if game.descent.dentist.rope.spare() == 0 { return "Out of rope. Last swing!" }
   if game.descent.is_hauling() { return "Winding in" }
   if game.is_demonstration {

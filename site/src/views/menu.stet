@@ -1,4 +1,5 @@
 // The first screen, on which a patient is chosen.
+import ../bests
 import ../game
 import ../reception
 import ../rules/numbers { last_number }
@@ -27,7 +28,7 @@ pub view Menu() {
 }
 
 view WalkIns() {
-  live perfect = game.three_star_walk_ins
+  live perfect = bests.three_star_walk_ins
 
   <div class="walk-ins" role="group" aria-label="Walk-ins">
     <header>
@@ -68,7 +69,7 @@ view WalkIns() {
 }
 
 view PatientButton(patient: Patient, children: view()) {
-  live best = game.best_for(patient)
+  live best = bests.best_for(patient)
 
   <button class="plain" aria-pressed={patient == game.patient} on.click={reception.choose(patient)}>
     <span>children()</span>

@@ -1,5 +1,6 @@
 // How a descent went, and where to go next.
 import browser
+import ../bests
 import ../copier { Copier }
 import ../game
 import ../reception
@@ -28,7 +29,7 @@ type Sharing = unasked | copied | refused(link: Text)
 pub view Report() {
   var sharing = Sharing.unasked
   live card = game.descent.scorecard
-  live best = game.best_for(game.patient)
+  live best = bests.best_for(game.patient)
   live is_walk_in = game.patient is :walk_in(_)
 
   action copy_link(number: Number) {

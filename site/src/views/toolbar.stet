@@ -1,13 +1,22 @@
-import icons { Icon }
+import icons { Drawing, Icon }
 import widgets/tooltips { Tooltips }
 import ../commands { Action }
 import ../sound
 
+// Hauling isn't on the toolbar. It has a button of its own, where a thumb can reach it.
+table icon_for(tool: Action, is_muted: Bool) -> Drawing? {
+  :haul    | _     => none
+  :restart | _     => icons.rotate_ccw
+  :leave   | _     => icons.users
+  :help    | _     => icons.circle_question_mark
+  :mute    | true  => icons.volume_x
+  :mute    | false => icons.volume_2
+}
+
 pub view Toolbar() {
   <div class="toolbar">
     for command in commands.available key command.label {
-      // Hauling has a button of its own, where a thumb can reach it.
-      if command.id == :haul { continue }
+      icon = icon_for(command.id, sound.is_muted) else continue
       <button
         class="icon"
         aria-label={command.label}
@@ -16,13 +25,7 @@ pub view Toolbar() {
         data-tip-keys={command.keys.upper_ascii()}
         on.click={commands.run(command.id)}
       >
-        match command.id {
-          :haul => {}
-          :restart => <Icon name={icons.rotate_ccw}/>
-          :leave => <Icon name={icons.users}/>
-          :help => <Icon name={icons.circle_question_mark}/>
-          :mute => <Icon name={if sound.is_muted { icons.volume_x } else { icons.volume_2 }}/>
-        }
+        <Icon name={icon}/>
       </button>
     }
   </div>
