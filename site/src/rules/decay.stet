@@ -1,7 +1,7 @@
 // Puts cavities along a scouted way, and tender spots just off it. Distances are in centimeters.
 import vectors { vec2 }
 import ./dice { Dice }
-import ./geometry { Vector, grains_per_centimeter }
+import ./geometry { Vector, grains_per_meter }
 import ./molar { Plan, carve, groove_half_width }
 import ./scout { Way, is_tucked_away, spot_beside }
 import ./tooth { Surface, Tooth }
@@ -24,7 +24,7 @@ pub fn add_spots(bare: Plan, way: Way, edit dice: Dice) -> Plan {
   tooth = carve(bare).tooth
   cavities = choose_cavities(bare, tooth, way, edit dice)
   tender_spots = choose_tender_spots(tooth, way, cavities, edit dice)
-  meters_needed = way.rope_needed.ceil_div(100 * grains_per_centimeter)
+  meters_needed = way.rope_needed.ceil_div(grains_per_meter)
   Plan {
     ..bare,
     rope_meters: u8(max(meters_needed, dice.roll(22, 26))),

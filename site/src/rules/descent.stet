@@ -1,7 +1,7 @@
 // One trip down a molar, from the first swing to whichever way it ends.
 import vectors { vec2 }
 import ./dentist { Dentist, body_radius, ticks_per_second }
-import ./geometry { Point, Segment, Vector, grains_per_centimeter }
+import ./geometry { Point, Segment, Vector, grains_per_centimeter, grains_per_meter }
 import ./molar { Molar, Plan, carve, gum_depth }
 import ./rope { Rope }
 import ./scorecard { Cleaning, Scorecard }
@@ -23,8 +23,8 @@ const numb_ticks = ticks_per_second * 2
 // A haul winds in this many grains over its ticks, but always leaves a meter out.
 pub const hauls_per_descent = 2
 const haul_ticks = ticks_per_second
-const haul_length = 200 * grains_per_centimeter
-const shortest_rope = 100 * grains_per_centimeter
+const haul_length = 2 * grains_per_meter
+const shortest_rope = grains_per_meter
 
 const last_swing_ticks = ticks_per_second * 4
 
@@ -83,7 +83,7 @@ pub fn Descent.new(plan: Plan) -> Descent {
   claim result.hauls_left == 2 and not result.is_hauling()
 
   molar = carve(plan)
-  length = Int(plan.rope_meters) * 100 * grains_per_centimeter
+  length = Int(plan.rope_meters) * grains_per_meter
   rope = Rope.hang(molar.tooth, Point.nearest(anchor), Point.nearest(first_position), length)
   Descent {
     dentist: Dentist(rope else panic("there's no room to hang the rope"), vec2(0.0, 0.0)),

@@ -6,6 +6,7 @@ import vectors { Vec2, vec2 }
 pub type Vector = Vec2<F64>
 
 pub const grains_per_centimeter = 100
+pub const grains_per_meter = 100 * grains_per_centimeter
 
 // This is a kilometer, which is far beyond any tooth, and small enough that no product overflows.
 const grid_limit = 10_000_000

@@ -1,6 +1,6 @@
 // Whose hand is on the button for a descent, and what follows from that.
 import ./descent { Descent }
-import ./records { Best }
+import ./scorecard { Stars }
 import ./script { Script }
 
 pub type Hand = player | demonstration(Script)
@@ -16,8 +16,11 @@ pub fn Hand.is_holding(self, ticks: Size, is_player_holding: Bool) -> Bool {
   }
 }
 
+// What one descent came to, which may or may not beat the patient's best.
+pub data Earned { score: Size, stars: Stars }
+
 // What there is to enter in the records.
-pub fn Hand.earned(self, descent: Descent) -> Best? {
+pub fn Hand.earned(self, descent: Descent) -> Earned? {
   // Only the player's own finished descents count, and for just what's on their scorecard.
   claim (result is not none) == (self is :player and descent.ending is not none)
   claim if result is some(earned) {
@@ -25,5 +28,5 @@ pub fn Hand.earned(self, descent: Descent) -> Best? {
   }
 
   if self is not :player or descent.ending is none { return none }
-  Best { score: descent.scorecard.score, stars: descent.scorecard.stars() }
+  Earned { score: descent.scorecard.score, stars: descent.scorecard.stars() }
 }

@@ -3,7 +3,7 @@
 import vectors { vec2 }
 import ./dice { Dice }
 import ./geometry { Vector }
-import ./molar { Bump, Ledge, Plan, Side, carve, groove_half_width }
+import ./molar { Bump, Ledge, Plan, Side, carve }
 
 // The scout gets the longest rope, which is cut to length once it has been down.
 const most_rope_meters = 27
@@ -116,8 +116,7 @@ fn add_ledge(edit plan: Plan, side: Side, depth: F64, reach: F64) -> F64 {
 
 // The center's x is measured from the wall on this side.
 fn add_bump(edit plan: Plan, side: Side, center: Vector, radius: F64) {
-  x = center.x - groove_half_width
-  plan.bumps.push(Bump { x: if side == :left { x } else { -x }, y: center.y, radius })
+  plan.bumps.push(Bump { x: side.x_from_wall(center.x), y: center.y, radius })
 }
 
 fn across_from(side: Side) -> Side {

@@ -17,6 +17,12 @@ const farthest_spot = 120.0
 
 pub type Side = left | right
 
+// The x of a place that's this far out from the groove's wall on this side.
+pub fn Side.x_from_wall(self, distance: F64) -> F64 {
+  x = distance - groove_half_width
+  if self == :left { x } else { -x }
+}
+
 // An overhang, whose tip is `reach` from its wall. Its top slopes, so that nobody is stranded on
 // it.
 pub data Ledge { side: Side, depth: F64, reach: F64 }

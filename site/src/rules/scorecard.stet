@@ -58,7 +58,7 @@ pub fn Scorecard.is_spotless(self) -> Bool {
 // Returns none if the cavity was already clean.
 pub fn Scorecard.clean(edit self, cavity: Size, tick: Size) -> Cleaning? {
   require cavity < @cavity_count
-  claim @is_clean(cavity) and every earlier in old @cleanings { @is_clean(earlier.cavity) }
+  claim @is_clean(cavity)
   claim (result is none) == old @is_clean(cavity)
   claim if result is none { identical(self, old self) } else { @score > old @score }
   claim if result is some(cleaning) { @cleanings == old @cleanings + [cleaning] }

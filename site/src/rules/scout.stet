@@ -4,8 +4,8 @@ import vectors { vec2 }
 import ./dentist { Dentist }
 import ./descent { Descent }
 import ./dice { Dice }
-import ./geometry { Vector }
-import ./molar { Ledge, Plan, groove_half_width }
+import ./geometry { Vector, grains_per_meter }
+import ./molar { Ledge, Plan }
 import ./script { Press, Script, ticks_per_tenth }
 import ./tooth { Surface, Tooth }
 
@@ -15,8 +15,7 @@ const close_pass = 52.0
 const cavity_spacing = 120.0
 const deepest_visit = 2400.0
 
-// This is a meter, in grains.
-const rope_to_spare = 10_000
+const rope_to_spare = grains_per_meter
 
 // These are in tenths of a second.
 const shortest_run = 4
@@ -127,7 +126,4 @@ pub fn is_tucked_away(spot: Surface, plan: Plan) -> Bool {
   spot.outward.y > 0.6 and plan.ledges.all(ledge => (tip_of(ledge) - spot.at).length() > 80.0)
 }
 
-fn tip_of(ledge: Ledge) -> Vector {
-  x = ledge.reach - groove_half_width
-  vec2(if ledge.side == :left { x } else { -x }, ledge.depth)
-}
+fn tip_of(ledge: Ledge) -> Vector { vec2(ledge.side.x_from_wall(ledge.reach), ledge.depth) }

@@ -28,17 +28,17 @@ pub fn Script.is_holding(self, ticks: Size) -> Bool {
 
 // The descent as it is after this many seconds of the script, or at its end if that comes sooner.
 pub fn Script.played(self, take descent: Descent, seconds: Int) -> Descent {
-  while descent.ending is none and descent.ticks < seconds * ticks_per_second {
-    _ = descent.tick(@is_holding(descent.ticks))
-  }
-
-  descent
+  played_with(descent, seconds, ticks => @is_holding(ticks))
 }
 
 // The same for someone who waits this many ticks, and then just holds the button.
 pub fn just_held(take descent: Descent, wait: Size, seconds: Int) -> Descent {
+  played_with(descent, seconds, ticks => ticks >= wait)
+}
+
+fn played_with(take descent: Descent, seconds: Int, is_holding: fn(Size) -> Bool) -> Descent {
   while descent.ending is none and descent.ticks < seconds * ticks_per_second {
-    _ = descent.tick(descent.ticks >= wait)
+    _ = descent.tick(is_holding(descent.ticks))
   }
 
   descent
