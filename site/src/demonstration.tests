@@ -126,15 +126,19 @@ test "R starts the player's own descent, in which the same presses earn the same
   }
 }
 
+// This follows README.md's example too.
 test "Go again on a demonstration's report starts the player's own descent" {
   set_time_limit(300s)
   tab = open_game(address: "/?walkin=9,999")
   expect chosen(tab) == ["No. 9,999"]
   descend(tab)
   hold_to_the_end(tab)
-  expect figures(tab)[3] == "100"
+  expect tab.has_text(css("h1"), "End of your rope")
+  expect figures(tab) == ["1 of 10", "2", "100", "100"] and star_rows(tab) == (0, 0)
   tab.click("Show me")
   wait_for_report(tab)
+  expect tab.has_text(css("h1"), "Spotless!")
+  expect figures(tab) == ["10 of 10", "0", "3,600", "100"] and star_rows(tab) == (3, 0)
 
   descend(tab, label: "Go again")
   expect not tab.is_visible("Demonstration")
